@@ -1,0 +1,24 @@
+# Notes
+
+## Open questions about the spec
+- **Clusters, loops and voids alone can't balance the alternating count.** Five items that are all
+  joined make 5 - 10 + 10 - 5 = 0, yet have one cluster, no loop and no void. The fifth tetrahedron
+  fills nothing, and starts a feature of dimension 3 that only a simplex of five items could end.
+  Such *leftovers* are counted at every scale, so the rule holds exactly. They aren't listed as
+  features, since there are millions and they come from where the building stops, not from the data.
+- **What is the limit on "size"?** It's taken as the number of simplices. The other reading, the
+  largest simplex to build, is offered too. Going over the number fails, and doesn't cut the answer
+  short.
+- **Does an open-ended feature always outlast the noise threshold?** Here it only does once it has
+  been seen to, since one that's born just under the scale limit may well be noise.
+
+## Rules that must always hold
+1. The features are the ones that my data really has, with the right birth and death scales.
+2. At every scale, the alternating count of living features, leftovers included, equals the
+   alternating count of simplices built.
+3. Each example loop is closed, and uses only edges present at its birth.
+4. A feature is marked as open-ended exactly when it's still alive at the scale limit.
+5. The noise threshold keeps every feature that's known to outlast it, and no other.
+6. I get the whole answer within my limits, or a failure that says why. I never get part of one.
+
+## Other rules
