@@ -1,0 +1,59 @@
+// The pairs of items that are near enough to join, in order of distance. Items are numbered by
+// their place in the caller's list, and edges by their place in that order.
+
+// A distance between items. It may be infinite, and is never NaN.
+pub type Scale = F64 where it >= 0.0
+
+pub data Edge { a: Size, b: Size, length: Scale }
+
+// An edge as it's seen from one of its ends. `item` is the other end.
+pub data Link { item: Size, edge: Size }
+
+// Each item's links are in the order of their edges.
+pub type Graph { pub readonly edges: List<Edge>, links: List<List<Link>> }
+
+// The distance function returned NaN or a negative number for the items at these two positions.
+pub data BadDistance { first: Size, second: Size, distance: F64 }
+
+BadDistance is Shown {
+  fn text(self) -> Text {
+    "the distance between items {@first} and {@second} is {@distance}, but has to be 0 or more"
+  }
+}
+
+// Measures each pair once, and returns the edges of up to max_scale, shortest first.
+pub fn measure<E>(
+  item_count: Size,
+  max_scale: Scale,
+  distance: fn(Size, Size) -> F64 fails E,
+) -> List<Edge> fails E | BadDistance {
+  var edges = List<Edge>()
+  for a in 0..item_count {
+    for b in a + 1..item_count {
+      length = distance(a, b)
+      if length > max_scale or length == F64.infinity() { continue }
+      if not length >= 0.0 { fail BadDistance { first: a, second: b, distance: length } }
+      edges.push(Edge { a, b, length: length.abs() })  // This turns -0 into 0.
+    }
+  }
+
+  edges.sort_by(edge => edge.length)
+  edges
+}
+
+pub fn Graph.new(item_count: Size, take edges: List<Edge>) -> Graph {
+  var links = List.filled(item_count, List<Link>())
+  for number, edge in edges {
+    links[edge.a].push(Link { item: edge.b, edge: number })
+    links[edge.b].push(Link { item: edge.a, edge: number })
+  }
+
+  Graph { edges, links }
+}
+
+pub fn Graph.item_count(self) -> Size { @links.size }
+
+// The links that an item had just before this edge was added.
+pub fn Graph.links_before(self, item: Size, edge: Size) -> [Link] {
+  @links[item][..@links[item].partition_point(link => link.edge < edge)]
+}
