@@ -6,6 +6,8 @@ pub type Scale = F64 where it >= 0.0
 
 pub data Edge { a: Size, b: Size, length: Scale }
 
+pub fn Edge.touches(self, item: Size) -> Bool { @a == item or @b == item }
+
 // An edge as it's seen from one of its ends. `item` is the other end.
 pub data Link { item: Size, edge: Size }
 
