@@ -1,0 +1,80 @@
+// Records what each simplex did as the scale grew. A simplex either starts a feature of its own
+// dimension or ends one a dimension lower, and can only be counted here by saying which.
+
+import ./graph { Scale }
+
+// Of a simplex: 0 for an item, 1 for an edge, 2 for a triangle and 3 for a tetrahedron.
+pub type Dimension = Int where 0 <= it <= 3
+pub type MaxDimension = Int where 1 <= it <= 3
+
+// The scale at which a feature vanishes. It's open-ended if it's still alive at the scale limit.
+pub type Death = at(Scale) | open_ended
+
+pub fn Death.is_after(self, scale: F64) -> Bool {
+  match self {
+    :at(end) => scale < end
+    :open_ended => true
+  }
+}
+
+// Simplices are numbered within their dimension, in the order that they're built.
+pub data Simplex { dimension: Dimension, number: Size }
+
+// The life of the feature that a simplex started.
+pub data Bar { origin: Simplex, birth: Scale, death: Death }
+
+// How many simplices of each dimension were built at one scale, and how many were leftovers.
+pub data Step { scale: Scale, simplices: [Size; 4] = [0; 4], leftovers: Size = 0 }
+
+pub data History { bars: List<Bar>, steps: List<Step> }
+
+pub type Ledger {
+  pub readonly max_dimension: MaxDimension,
+  pub readonly now: Step,
+  earlier: List<Step> = [],
+  births: Map<Simplex, Scale> = Map(),
+  ended: List<Bar> = [],
+}
+
+pub fn Ledger.new(max_dimension: MaxDimension) -> Ledger {
+  Ledger { max_dimension, now: Step { scale: 0.0 } }
+}
+
+pub fn Ledger.advance(edit self, scale: Scale) {
+  require scale >= @now.scale
+
+  if scale > @now.scale { @earlier.push(replace(edit @now, Step { scale })) }
+}
+
+// Counts a simplex that starts a feature.
+pub fn Ledger.start_feature(edit self, origin: Simplex) {
+  require origin.dimension < @max_dimension, not @births.has(origin)
+
+  @now.simplices[origin.dimension] += 1
+  @births[origin] = @now.scale
+}
+
+// Counts a simplex that ends the feature that `origin` started. A feature that ends at the scale of
+// its birth was never alive, and is dropped.
+pub fn Ledger.end_feature(edit self, origin: Simplex) {
+  birth = @births.swap_remove(origin) else panic("only a living feature can end")
+  @now.simplices[origin.dimension + 1] += 1
+  if birth < @now.scale { @ended.push(Bar { origin, birth, death: :at(@now.scale) }) }
+}
+
+// Counts simplices of the highest dimension that end no feature. Nothing that's built could end the
+// features that they start, so those need no more than a count.
+pub fn Ledger.add_leftovers(edit self, count: Size) {
+  @now.simplices[@max_dimension] += count
+  @now.leftovers += count
+}
+
+// Marks the features that are still alive as open-ended.
+pub fn Ledger.finish(take self) -> History {
+  alive = @births.entry_list()
+    .map(entry => Bar { origin: entry.key, birth: entry.value, death: :open_ended })
+
+  @ended.append(alive)
+  @earlier.push(@now)
+  History { bars: take @ended, steps: take @earlier }
+}
