@@ -1,0 +1,93 @@
+import holes { BadDistance, Barcode, Death, Kind, Limits }
+import ./shapes { Point, around, distance, numbers, octahedron, rectangle }
+
+fn up_to(max_scale: F64) -> Limits { Limits { max_scale } }
+
+fn lives(barcode: Barcode, kind: Kind) -> List<(F64, Death)> {
+  barcode.features.filter(f => f.kind == kind).map(f => (f.birth, f.death))
+}
+
+test "a rectangle has a loop until its diagonals are joined" {
+  barcode = holes.find(rectangle, distance, up_to(F64.infinity()))
+  expect lives(barcode, :cluster)
+    == [(0.0, :at(3.0)), (0.0, :at(3.0)), (0.0, :at(4.0)), (0.0, :open_ended)]
+  expect lives(barcode, :loop) == [(4.0, :at(5.0))]
+  expect lives(barcode, :void).is_empty()
+  expect [3.9, 4.0, 4.9, 5.0].map(scale => barcode.count_alive(:loop, scale)) == [0, 1, 1, 0]
+}
+
+test "an octahedron has a void until its opposite corners are joined" {
+  barcode = holes.find(octahedron, distance, up_to(9.0))
+  expect lives(barcode, :loop).is_empty()
+  expect lives(barcode, :void) == [(2.0.sqrt(), :at(2.0))]
+}
+
+// Adamaszek, "Clique complexes and graph powers": a ring of 3k turns into k - 1 spheres at scale k.
+test "an even ring has the features that theory gives it" {
+  barcode = holes.find(numbers(30), (a, b) => around(30, a, b), up_to(15.0))
+  expect lives(barcode, :loop) == [(1.0, :at(10.0))]
+  expect lives(barcode, :void) == List.filled(9, (10.0, Death.at(11.0)))
+}
+
+test "a torus has two loops and a void" {
+  barcode = holes.find(
+    numbers(100),
+    (a, b) => max(around(10, a / 10, b / 10), around(10, a % 10, b % 10)),
+    up_to(2.0),
+  )
+
+  expect lives(barcode, :loop) == [(1.0, :open_ended), (1.0, :open_ended)]
+  expect lives(barcode, :void) == [(1.0, :open_ended)]
+}
+
+// Over the rationals it would have neither. The items are the simplices of its triangulation with
+// six corners, and each is joined to its faces.
+test "modulo two, a projective plane has a loop and a void" {
+  var cells = Set<List<u8>>()
+  for name in "123 134 145 156 126 235 346 245 356 246".words() {
+    (a, b, c) = (name[0], name[1], name[2])
+    cells.extend([[a], [b], [c], [a, b], [a, c], [b, c], [a, b, c]])
+  }
+
+  barcode = holes.find(
+    cells.keys().sorted_by(cell => cell.size),
+    (small, large) => if small.all(corner => large.has(corner)) { 1.0 } else { 2.0 },
+    up_to(1.0),
+  )
+
+  expect Kind.all.map(kind => barcode.count_alive(kind, 1.0)) == [1, 1, 1]
+}
+
+test "a feature is open-ended just when it's alive at the scale limit" {
+  expect lives(holes.find(rectangle, distance, up_to(3.9)), :loop).is_empty()
+  expect lives(holes.find(rectangle, distance, up_to(4.0)), :loop) == [(4.0, :open_ended)]
+  expect lives(holes.find(rectangle, distance, up_to(4.9)), :loop) == [(4.0, :open_ended)]
+  expect lives(holes.find(rectangle, distance, up_to(5.0)), :loop) == [(4.0, :at(5.0))]
+}
+
+test "no items have no features" {
+  barcode = holes.find(List<Point>(), distance, up_to(1.0))
+  expect barcode.features.is_empty() and barcode.count_simplices(0, 1.0) == 0
+}
+
+test "five copies of an item are one cluster, with a tetrahedron left over" {
+  barcode = holes.find(numbers(5), (_, _) => -0.0, up_to(0.0))
+  expect barcode.features.size == 1 and lives(barcode, :cluster) == [(0.0, :open_ended)]
+  expect numbers(4).map(dimension => barcode.count_simplices(dimension, 0.0)) == [5, 10, 10, 5]
+  expect barcode.count_leftovers(0.0) == 1
+}
+
+test "a bad distance is refused, with the items that have it" {
+  points = rectangle + [Point { x: F64.nan() }]
+  expect holes.find(points, distance, up_to(1.0)) fails BadDistance { first: 0, second: 4, .. }
+  expect "{BadDistance { first: 0, second: 4, distance: -1.5 }}"
+    == "the distance between items 0 and 4 is -1.5, but has to be 0 or more"
+}
+
+data NoRoute { to: Text }
+
+test "the distance function's own failure reaches the caller" {
+  expect holes.find(["Oban", "Skye"], (_, to) => fail NoRoute { to }, up_to(1.0)) fails NoRoute {
+    to: "Skye",
+  }
+}

@@ -1,0 +1,30 @@
+// Data that several of the test files use.
+
+pub data Point { x: F64, y: F64 = 0.0, z: F64 = 0.0 }
+
+pub fn distance(a: Point, b: Point) -> F64 {
+  ((a.x - b.x).powi(2) + (a.y - b.y).powi(2) + (a.z - b.z).powi(2)).sqrt()
+}
+
+// Its sides are 3 and 4 long, and its diagonals 5.
+pub const rectangle: List<Point> = [
+  Point { x: 0.0 },
+  Point { x: 3.0 },
+  Point { x: 3.0, y: 4.0 },
+  Point { x: 0.0, y: 4.0 },
+]
+
+// Its edges are the square root of 2 long, and its opposite corners are 2 apart.
+pub const octahedron: List<Point> = [
+  Point { x: 1.0 },
+  Point { x: -1.0 },
+  Point { x: 0.0, y: 1.0 },
+  Point { x: 0.0, y: -1.0 },
+  Point { x: 0.0, z: 1.0 },
+  Point { x: 0.0, z: -1.0 },
+]
+
+pub fn numbers(count: Size) -> List<Int> { List.filled_by(count, n => n) }
+
+// How many steps apart two places are, on a ring of this many.
+pub fn around(count: Int, a: Int, b: Int) -> F64 { F64(min((a - b).abs(), count - (a - b).abs())) }
