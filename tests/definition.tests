@@ -1,0 +1,69 @@
+import holes { Barcode, Kind, Limits, MaxDimension }
+import ./model { Model }
+import ./shapes { numbers }
+
+// With so few lengths, most edges tie with others.
+type Length = Int where 0 <= it <= 5
+type ItemCount = Int where 0 <= it <= 8
+
+// Compares all that the package says with the model, at every whole scale up to the limit.
+fn compare(model: Model, max_scale: Int, max_dimension: MaxDimension) -> Barcode {
+  limits = Limits { max_scale: F64(max_scale), max_dimension }
+  barcode = holes.find(numbers(model.distances.size), (a, b) => model.distances[a][b], limits)
+  scales = numbers(max_scale + 1).map(n => F64(n))
+  for at, scale in scales {
+    check_counts(model, barcode, scale)
+    for later in scales[at..] { check_survivors(model, barcode, scale, later) }
+  }
+
+  for feature in barcode.features {
+    expect feature.kind.dimension < max_dimension and scales.has(feature.birth)
+    if feature.death is :at(death) { expect scales.has(death) and feature.birth < death }
+  }
+
+  expect barcode.features.is_sorted_by(feature => {
+    death = if feature.death is :at(scale) { scale } else { F64.infinity() }
+    (feature.kind.dimension, feature.birth, death)
+  })
+
+  barcode
+}
+
+// These numbers, for every two scales, settle the birth and death of every feature.
+fn check_survivors(model: Model, barcode: Barcode, from: F64, to: F64) {
+  for kind in Kind.all[..barcode.limits.max_dimension] {
+    expect barcode.features.count(f => f.kind == kind and f.is_alive_at(from) and f.is_alive_at(to))
+      == model.surviving(kind.dimension, from, to)
+  }
+}
+
+fn check_counts(model: Model, barcode: Barcode, scale: F64) {
+  highest = barcode.limits.max_dimension
+  built = numbers(4).map(dimension => barcode.count_simplices(dimension, scale))
+  expect built == numbers(4).map(d => if d <= highest { model.simplices(d, scale).size } else { 0 })
+
+  var alive = Kind.all.map(kind => barcode.count_alive(kind, scale)) + [0]
+  alive[highest] += barcode.count_leftovers(scale)
+  expect alive[0] - alive[1] + alive[2] - alive[3] == built[0] - built[1] + built[2] - built[3]
+}
+
+test "any small data agrees with the definition" (
+  count: ItemCount,
+  lengths: [Length; 64],
+  max_scale: Length,
+  max_dimension: MaxDimension,
+) {
+  _ = compare(Model.new(count, (a, b) => F64(lengths[a * 8 + b])), max_scale, max_dimension)
+}
+
+// Generated data is too small to have many voids.
+test "tangled data agrees with the definition" {
+  set_time_limit(120s)
+  var ended_voids = 0
+  for seed in 0..30 {
+    barcode = compare(Model.at_random(seed, 12, 9), 9, 3)
+    ended_voids += barcode.features.count(f => f.kind == :void and f.death is :at(_))
+  }
+
+  expect ended_voids > 30
+}
