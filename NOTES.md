@@ -22,3 +22,5 @@
 6. I get the whole answer within my limits, or a failure that says why. I never get part of one.
 
 ## Other rules
+- Edges of equal length are added in the order of their items' positions. That can decide which
+  example cycle a loop gets, but never a birth or a death.

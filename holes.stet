@@ -4,6 +4,7 @@
 
 pub module
 
+import ./src/cycles
 import ./src/graph { Graph }
 import ./src/ledger { Bar, Step }
 import ./src/sweep
@@ -37,7 +38,14 @@ pub table Kind | dimension: Int {
   void         | 2
 }
 
-pub data Feature { kind: Kind, birth: Scale, death: Death }
+pub data Feature {
+  kind: Kind,
+  birth: Scale,
+  death: Death,
+  // For a loop, the positions of the items on one trip around it at its birth, with the first
+  // repeated at the end, as in [0, 3, 2, 1, 0]. It's empty for a cluster or a void.
+  cycle: List<Size>,
+}
 
 // A feature is alive at its birth, and not at its death.
 pub fn Feature.is_alive_at(self, scale: F64) -> Bool { @birth <= scale and @death.is_after(scale) }
@@ -63,15 +71,17 @@ pub fn find<Item: Any, E>(
 
 fn barcode_of(nearby: Graph, limits: Limits) -> Barcode {
   history = sweep.run(nearby, limits.max_dimension)
-  var features = history.bars.map(bar => feature_of(bar))
+  var features = history.bars.map(bar => feature_of(nearby, bar))
 
   // The bars come in order of death, which a stable sort keeps.
   features.sort_by(feature => (feature.kind.dimension, feature.birth))
   Barcode { features, limits, steps: history.steps }
 }
 
-fn feature_of(bar: Bar) -> Feature {
-  Feature { kind: Kind.all[bar.origin.dimension], birth: bar.birth, death: bar.death }
+fn feature_of(nearby: Graph, bar: Bar) -> Feature {
+  kind = Kind.all[bar.origin.dimension]
+  cycle = if kind == :loop { cycles.closed_by(nearby, bar.origin.number) } else { [] }
+  Feature { kind, birth: bar.birth, death: bar.death, cycle }
 }
 
 // The number of features of one kind that are alive at a scale, which is its Betti number.

@@ -1,5 +1,6 @@
-import holes { Barcode, Kind, Limits, MaxDimension }
-import ./model { Model }
+import bitset { BitSet }
+import holes { Barcode, Feature, Kind, Limits, MaxDimension }
+import ./model { Model, rank }
 import ./shapes { numbers }
 
 // With so few lengths, most edges tie with others.
@@ -13,12 +14,18 @@ fn compare(model: Model, max_scale: Int, max_dimension: MaxDimension) -> Barcode
   scales = numbers(max_scale + 1).map(n => F64(n))
   for at, scale in scales {
     check_counts(model, barcode, scale)
+    check_cycles_are_distinct_holes(model, barcode, scale)
     for later in scales[at..] { check_survivors(model, barcode, scale, later) }
   }
 
   for feature in barcode.features {
     expect feature.kind.dimension < max_dimension and scales.has(feature.birth)
     if feature.death is :at(death) { expect scales.has(death) and feature.birth < death }
+    if feature.kind == :loop {
+      check_cycle(model, feature)
+    } else {
+      expect feature.cycle.is_empty()
+    }
   }
 
   expect barcode.features.is_sorted_by(feature => {
@@ -45,6 +52,24 @@ fn check_counts(model: Model, barcode: Barcode, scale: F64) {
   var alive = Kind.all.map(kind => barcode.count_alive(kind, scale)) + [0]
   alive[highest] += barcode.count_leftovers(scale)
   expect alive[0] - alive[1] + alive[2] - alive[3] == built[0] - built[1] + built[2] - built[3]
+}
+
+fn check_cycle(model: Model, feature: Feature) {
+  cycle = feature.cycle
+  expect cycle.size >= 5 and cycle.first() == cycle.last()
+  expect Set.of(cycle).size == cycle.size - 1
+  expect BitSet.of(model.simplices(1, feature.birth)).has_all(edges_of(cycle))
+}
+
+// No living loop's cycle is filled in by triangles, and nor is any sum of them.
+fn check_cycles_are_distinct_holes(model: Model, barcode: Barcode, scale: F64) {
+  loops = barcode.features.filter(f => f.kind == :loop and f.is_alive_at(scale))
+  filled = model.boundaries(2, scale)
+  expect rank(filled + loops.map(f => edges_of(f.cycle))) == rank(filled) + loops.size
+}
+
+fn edges_of(cycle: [Size]) -> BitSet {
+  BitSet.of(List.filled_by(cycle.size - 1, i => Size((1 << cycle[i]) + (1 << cycle[i + 1]))))
 }
 
 test "any small data agrees with the definition" (

@@ -16,6 +16,13 @@ test "a rectangle has a loop until its diagonals are joined" {
   expect [3.9, 4.0, 4.9, 5.0].map(scale => barcode.count_alive(:loop, scale)) == [0, 1, 1, 0]
 }
 
+test "each loop's cycle goes around its own hole" {
+  // A taller rectangle shares the side from item 0 to item 1.
+  points = rectangle + [Point { x: 0.0, y: -4.5 }, Point { x: 3.0, y: -4.5 }]
+  loops = holes.find(points, distance, up_to(9.0)).features.filter(f => f.kind == :loop)
+  expect loops.map(f => f.cycle) == [[1, 2, 3, 0, 1], [1, 5, 4, 0, 1]]
+}
+
 test "an octahedron has a void until its opposite corners are joined" {
   barcode = holes.find(octahedron, distance, up_to(9.0))
   expect lives(barcode, :loop).is_empty()
