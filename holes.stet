@@ -84,6 +84,17 @@ fn feature_of(nearby: Graph, bar: Bar) -> Feature {
   Feature { kind, birth: bar.birth, death: bar.death, cycle }
 }
 
+// The features that live for longer than the noise threshold, in the order of `features`. An
+// open-ended one that was born less than the threshold before the scale limit is left out, since it
+// could still turn out to be noise.
+pub fn Barcode.outlasting(self, threshold: Scale) -> List<Feature> {
+  @features.filter(feature => match feature.death {
+    :at(death) => death - feature.birth > threshold
+    // It's alive at the limit, so it lives for longer than this.
+    :open_ended => @limits.max_scale - feature.birth >= threshold
+  })
+}
+
 // The number of features of one kind that are alive at a scale, which is its Betti number.
 pub fn Barcode.count_alive(self, kind: Kind, scale: F64) -> Int {
   @features.count(feature => feature.kind == kind and feature.is_alive_at(scale))
