@@ -24,9 +24,14 @@ pub type MaxDimension = ledger.MaxDimension
 // The distance function returned NaN or a negative number.
 pub type BadDistance = graph.BadDistance
 
+// The items make more simplices than `max_simplices`.
+pub type TooLarge = sweep.TooLarge
+
 pub data Limits {
   // Items that are further apart than this are never joined.
   max_scale: Scale,
+  // The most items, edges, triangles and tetrahedra to build, all told.
+  max_simplices: Size,
   // The largest simplex to build. 3 finds every kind of feature. 2 finds no voids, and is much
   // cheaper. 1 finds only clusters.
   max_dimension: MaxDimension = 3,
@@ -64,13 +69,18 @@ pub fn find<Item: Any, E>(
   items: [Item],
   distance: fn(Item, Item) -> F64 fails E,
   limits: Limits,
-) -> Barcode fails E | BadDistance {
-  edges = graph.measure(items.size, limits.max_scale, (a, b) => distance(items[a], items[b]))
+) -> Barcode fails E | BadDistance | TooLarge {
+  Limits { max_scale, max_simplices, .. } = limits
+  if items.size > max_simplices { fail TooLarge { max_simplices, scale: 0.0 } }
+
+  // No edge is lost unnoticed: with the items, as many as are kept are already over the limit.
+  edges =
+    graph.measure(items.size, max_scale, max_simplices, (a, b) => distance(items[a], items[b]))
   barcode_of(Graph.new(items.size, edges), limits)
 }
 
 fn barcode_of(nearby: Graph, limits: Limits) -> Barcode {
-  history = sweep.run(nearby, limits.max_dimension)
+  history = sweep.run(nearby, limits.max_dimension, limits.max_simplices)
   var features = history.bars.map(bar => feature_of(nearby, bar))
 
   // The bars come in order of death, which a stable sort keeps.

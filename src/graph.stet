@@ -23,24 +23,37 @@ BadDistance is Shown {
   }
 }
 
-// Measures each pair once, and returns the edges of up to max_scale, shortest first.
+// Measures each pair once, and returns the edges of up to max_scale, shortest first. If there are
+// more than max_edges, it returns that many of the shortest, and never holds much over twice as
+// many.
 pub fn measure<E>(
   item_count: Size,
   max_scale: Scale,
+  max_edges: Size,
   distance: fn(Size, Size) -> F64 fails E,
 ) -> List<Edge> fails E | BadDistance {
   var edges = List<Edge>()
+  var cutoff: F64 = min(max_scale, F64.max_value())  // An infinite distance is always too far.
   for a in 0..item_count {
     for b in a + 1..item_count {
       length = distance(a, b)
-      if length > max_scale or length == F64.infinity() { continue }
+      if length > cutoff { continue }
       if not length >= 0.0 { fail BadDistance { first: a, second: b, distance: length } }
       edges.push(Edge { a, b, length: length.abs() })  // This turns -0 into 0.
+      if edges.size > 2 * max_edges {
+        keep_shortest(edit edges, max_edges)
+        if edges.last() is some(longest) { cutoff = longest.length }
+      }
     }
   }
 
-  edges.sort_by(edge => edge.length)
+  keep_shortest(edit edges, max_edges)
   edges
+}
+
+fn keep_shortest(edit edges: List<Edge>, count: Size) {
+  edges.sort_by(edge => edge.length)
+  edges.truncate(count)
 }
 
 pub fn Graph.new(item_count: Size, take edges: List<Edge>) -> Graph {

@@ -30,7 +30,8 @@ pub data History { bars: List<Bar>, steps: List<Step> }
 
 pub type Ledger {
   pub readonly max_dimension: MaxDimension,
-  pub readonly now: Step,
+  pub readonly simplex_count: Size = 0,
+  now: Step,
   earlier: List<Step> = [],
   births: Map<Simplex, Scale> = Map(),
   ended: List<Bar> = [],
@@ -50,6 +51,7 @@ pub fn Ledger.advance(edit self, scale: Scale) {
 pub fn Ledger.start_feature(edit self, origin: Simplex) {
   require origin.dimension < @max_dimension, not @births.has(origin)
 
+  @simplex_count += 1
   @now.simplices[origin.dimension] += 1
   @births[origin] = @now.scale
 }
@@ -58,6 +60,7 @@ pub fn Ledger.start_feature(edit self, origin: Simplex) {
 // its birth was never alive, and is dropped.
 pub fn Ledger.end_feature(edit self, origin: Simplex) {
   birth = @births.swap_remove(origin) else panic("only a living feature can end")
+  @simplex_count += 1
   @now.simplices[origin.dimension + 1] += 1
   if birth < @now.scale { @ended.push(Bar { origin, birth, death: :at(@now.scale) }) }
 }
@@ -65,6 +68,7 @@ pub fn Ledger.end_feature(edit self, origin: Simplex) {
 // Counts simplices of the highest dimension that end no feature. Nothing that's built could end the
 // features that they start, so those need no more than a count.
 pub fn Ledger.add_leftovers(edit self, count: Size) {
+  @simplex_count += count
   @now.simplices[@max_dimension] += count
   @now.leftovers += count
 }

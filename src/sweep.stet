@@ -1,15 +1,31 @@
 // Grows the scale from 0, and reduces each simplex's column as soon as the simplex is built.
 
 import ./complex { Complex }
-import ./graph { Graph }
+import ./graph { Graph, Scale }
 import ./ledger { Dimension, History, Ledger, MaxDimension, Simplex }
 import ./matrix { Matrix }
+
+// `scale` is the least at which there are more than `max_simplices`.
+pub data TooLarge { max_simplices: Size, scale: Scale }
+
+TooLarge is Shown {
+  fn text(self) -> Text {
+    "at scale {@scale} there are more simplices than max_simplices, which is {@max_simplices}"
+  }
+}
+
+// The largest `max_scale` that keeps within the limit, or none if even 0 doesn't.
+pub fn TooLarge.fitting_scale(self) -> Scale? {
+  if @scale > 0.0 { Scale(@scale.nextafter(0.0)) } else { none }
+}
 
 // `matrices[d]` has a row for each simplex of dimension d, and a column for each of dimension
 // d + 1.
 type Sweep { ledger: Ledger, matrices: List<Matrix> }
 
-pub fn run(graph: Graph, max_dimension: MaxDimension) -> History {
+pub fn run(graph: Graph, max_dimension: MaxDimension, max_simplices: Size) -> History {
+  require graph.item_count() <= max_simplices
+
   var complex = Complex.new(graph)
   var sweep = Sweep {
     ledger: Ledger.new(max_dimension),
@@ -23,6 +39,10 @@ pub fn run(graph: Graph, max_dimension: MaxDimension) -> History {
     if max_dimension >= 2 { complex.add_edge(graph, faces => sweep.add_simplex(faces)) }
     if max_dimension == 3 {
       complex.add_tetrahedra(graph, faces => sweep.add_simplex(faces))
+    }
+
+    if sweep.ledger.simplex_count > max_simplices {
+      fail TooLarge { max_simplices, scale: edge.length }
     }
   }
 

@@ -1,7 +1,7 @@
 import bitset { BitSet }
 import holes { Barcode, Feature, Kind, Limits, MaxDimension }
 import ./model { Model, rank }
-import ./shapes { numbers }
+import ./shapes { numbers, plenty }
 
 // With so few lengths, most edges tie with others.
 type Length = Int where 0 <= it <= 5
@@ -9,7 +9,7 @@ type ItemCount = Int where 0 <= it <= 8
 
 // Compares all that the package says with the model, at every whole scale up to the limit.
 fn compare(model: Model, max_scale: Int, max_dimension: MaxDimension) -> Barcode {
-  limits = Limits { max_scale: F64(max_scale), max_dimension }
+  limits = Limits { max_scale: F64(max_scale), max_simplices: plenty, max_dimension }
   barcode = holes.find(numbers(model.distances.size), (a, b) => model.distances[a][b], limits)
   scales = numbers(max_scale + 1).map(n => F64(n))
   for at, scale in scales {

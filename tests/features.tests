@@ -1,7 +1,7 @@
 import holes { BadDistance, Barcode, Death, Kind, Limits }
-import ./shapes { Point, around, distance, numbers, octahedron, rectangle }
+import ./shapes { Point, around, distance, numbers, octahedron, plenty, rectangle }
 
-fn up_to(max_scale: F64) -> Limits { Limits { max_scale } }
+fn up_to(max_scale: F64) -> Limits { Limits { max_scale, max_simplices: plenty } }
 
 fn lives(barcode: Barcode, kind: Kind) -> List<(F64, Death)> {
   barcode.features.filter(f => f.kind == kind).map(f => (f.birth, f.death))

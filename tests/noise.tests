@@ -2,10 +2,12 @@ import holes { Kind, Limits, Scale }
 import math { tau }
 import random
 import ./model { Model }
-import ./shapes { Point, distance, numbers, rectangle }
+import ./shapes { Point, distance, numbers, plenty, rectangle }
 
 fn lasting_kinds(points: [Point], max_scale: Scale, threshold: Scale) -> List<Kind> {
-  holes.find(points, distance, Limits { max_scale }).outlasting(threshold).map(f => f.kind)
+  holes.find(points, distance, Limits { max_scale, max_simplices: plenty })
+    .outlasting(threshold)
+    .map(f => f.kind)
 }
 
 // The rectangle's clusters die at 3, 3 and 4, and its loop lives from 4 to 5.
@@ -26,7 +28,7 @@ test "a larger scale limit never shows that a lasting feature was noise" {
   model = Model.at_random(each(0..5), 10, 6)
   threshold = each(0.0, 1.0, 2.0)
   counts = numbers(9).map(limit => {
-    limits = Limits { max_scale: F64(limit) }
+    limits = Limits { max_scale: F64(limit), max_simplices: plenty }
     holes.find(numbers(10), (a, b) => model.distances[a][b], limits).outlasting(threshold).size
   })
 

@@ -1,5 +1,8 @@
 // Data that several of the test files use.
 
+// A size limit that no test reaches.
+pub const plenty = 10_000_000
+
 pub data Point { x: F64, y: F64 = 0.0, z: F64 = 0.0 }
 
 pub fn distance(a: Point, b: Point) -> F64 {
