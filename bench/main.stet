@@ -1,0 +1,53 @@
+// Times the package on a cloud of random points.
+
+import holes { Limits, MaxDimension, Scale }
+import random
+
+// In a tangle, every pair has an unrelated random distance from 0 to 1. It's the hardest case,
+// since so many features are alive at once.
+type Shape = sphere | cube | tangle
+
+data Point { x: F64, y: F64, z: F64 }
+data Job { shape: Shape, count: Size, limits: Limits }
+
+fn point_in(shape: Shape, edit rng: random.Rng) -> Point {
+  if shape != :sphere {
+    return Point { x: rng.float(), y: rng.float(), z: rng.float() }
+  }
+
+  (x, y, z) = (rng.normal(), rng.normal(), rng.normal())
+  radius = x.hypot(y).hypot(z)
+  Point { x: x / radius, y: y / radius, z: z / radius }
+}
+
+fn distance(shape: Shape, a: Point, b: Point) -> F64 {
+  if shape == :tangle { return (a.x * b.y * 1e6).floor_mod(1.0) }
+  ((a.x - b.x).powi(2) + (a.y - b.y).powi(2) + (a.z - b.z).powi(2)).sqrt()
+}
+
+fn read_job() -> Job? {
+  [shape, count, max_scale, max_dimension] = Env.args() else return none
+  limits = Limits {
+    max_scale: try Scale.of(try max_scale.to_float()),
+    max_simplices: 100_000_000_000,
+    max_dimension: try MaxDimension.of(try max_dimension.to_int()),
+  }
+
+  Job { shape: try Shape.from_name(shape.text()), count: try Size.of(try count.to_int()), limits }
+}
+
+fn main() -> u8 {
+  job = read_job() else {
+    Log.line("usage: bench sphere|cube|tangle COUNT MAX_SCALE MAX_DIMENSION")
+    return 2
+  }
+
+  var rng = random.new(1)
+  points = List.filled_by(job.count, _ => point_in(job.shape, edit rng))
+  start = Clock.monotonic()
+  barcode = holes.find(points, (a, b) => distance(job.shape, a, b), job.limits)
+  elapsed = Clock.monotonic() - start
+  built = List.filled_by(4, dimension => barcode.count_simplices(dimension, job.limits.max_scale))
+  Console.print("{built} simplices, {barcode.features.size} features, {elapsed.ms()} ms")
+  0
+}
