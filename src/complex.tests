@@ -9,12 +9,32 @@ fn corners_of(faces: [Size], corners: [List<Size>]) -> List<Size> {
 test "every triangle and tetrahedron is built once, with its last edge" (lengths: [u8; 49]) {
   graph = Graph.new(7, measure(7, 5.0, 99, (a, b) => F64(lengths[a * 7 + b] % 8)))
   ends: List<List<Size>> = graph.edges.map(edge => [edge.a, edge.b])
-  var complex = Complex.new(graph), triangles = List<List<Size>>(), tetrahedra = List<List<Size>>()
-  for count in 1..=ends.size {
-    complex.add_edge(graph, edges => triangles.push(corners_of(edges, ends)))
-    complex.add_tetrahedra(graph, faces => tetrahedra.push(corners_of(faces, triangles)))
-    expect triangles.sorted() == cliques(3, ends[..count])
-    expect tetrahedra.sorted() == cliques(4, ends[..count])
+  var complex = Complex.new(graph), triangles = List<List<Size>>()
+  var visited = Set<List<Size>>(), redundant = 0
+  for edge in 0..ends.size {
+    complex.add_edge(graph, edge, faces => triangles.push(corners_of(faces, ends)))
+    expect triangles.sorted() == cliques(3, ends[..edge + 1])
+
+    redundant += complex.add_tetrahedra(graph, faces => {
+      expect visited.add(corners_of(faces, triangles))
+    })
+
+    tetrahedra = cliques(4, ends[..edge + 1])
+    expect visited.size + redundant == tetrahedra.size
+    expect with_fifths(visited, cliques(5, ends[..edge + 1])) == Set.of(tetrahedra)
+  }
+}
+
+// Adds the fifth tetrahedron of any five items that have four, until there are no more to add.
+fn with_fifths(take tetrahedra: Set<List<Size>>, fives: [List<Size>]) -> Set<List<Size>> {
+  loop {
+    count = tetrahedra.size
+    for five in fives {
+      faces = five.map(omitted => five.filter(item => item != omitted))
+      if faces.count(face => tetrahedra.has(face)) == 4 { tetrahedra.extend(faces) }
+    }
+
+    if tetrahedra.size == count { return tetrahedra }
   }
 }
 

@@ -12,7 +12,7 @@ pub fn Edge.touches(self, item: Size) -> Bool { @a == item or @b == item }
 pub data Link { item: Size, edge: Size }
 
 // Each item's links are in the order of their edges.
-pub type Graph { pub readonly edges: List<Edge>, links: List<List<Link>> }
+pub type Graph { pub readonly edges: List<Edge>, pub readonly links: List<List<Link>> }
 
 // The distance function returned NaN or a negative number for the items at these two positions.
 pub data BadDistance { first: Size, second: Size, distance: F64 }

@@ -35,6 +35,8 @@ pub fn Matrix.add_row(edit self, starts_feature: Bool) -> Size {
 // Reduces the column of a simplex that has these faces. Returns the row whose feature it ends, or
 // none if the column comes to zero, in which case the simplex starts a feature of its own.
 pub fn Matrix.add_column(edit self, faces: [Size]) -> Size? {
+  if faces.all(face => @rows[face] is :cleared) { return none }  // Most columns end here.
+
   for face in faces {
     if @is_stale(face) { @refresh(face) }
   }

@@ -33,12 +33,16 @@ pub fn run(graph: Graph, max_dimension: MaxDimension, max_simplices: Size) -> Hi
   }
 
   for _ in 0..graph.item_count() { sweep.start_feature(0) }
-  for edge in graph.edges {
+  for number, edge in graph.edges {
     sweep.ledger.advance(edge.length)
     sweep.add_simplex([edge.a, edge.b])
-    if max_dimension >= 2 { complex.add_edge(graph, faces => sweep.add_simplex(faces)) }
+    if max_dimension >= 2 {
+      complex.add_edge(graph, number, faces => sweep.add_simplex(faces))
+    }
+
     if max_dimension == 3 {
-      complex.add_tetrahedra(graph, faces => sweep.add_simplex(faces))
+      redundant = complex.add_tetrahedra(graph, faces => sweep.add_simplex(faces))
+      sweep.ledger.add_leftovers(redundant)
     }
 
     if sweep.ledger.simplex_count > max_simplices {

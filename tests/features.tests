@@ -84,6 +84,14 @@ test "five copies of an item are one cluster, with a tetrahedron left over" {
   expect barcode.count_leftovers(0.0) == 1
 }
 
+// Each edge here has more triangles than the 64 that the shortcut for tetrahedra keeps track of.
+test "many copies of an item change no feature" {
+  crowded = holes.find(List.filled(70, octahedron[5]) + octahedron, distance, up_to(9.0))
+  plain = holes.find(octahedron, distance, up_to(9.0))
+  for kind in Kind.all { expect lives(crowded, kind) == lives(plain, kind) }
+  expect crowded.count_simplices(3, 9.0) == 76 * 75 * 74 * 73 / 24
+}
+
 test "a bad distance is refused, with the items that have it" {
   points = rectangle + [Point { x: F64.nan() }]
   expect holes.find(points, distance, up_to(1.0)) fails BadDistance { first: 0, second: 4, .. }
