@@ -88,5 +88,6 @@ fn Matrix.eliminate_pivots(edit self, column: [Size]) -> List<Size> {
   // Modulo two, a row is left just if it came up an odd number of times.
   for row in sum { @is_odd[row] = not @is_odd[row] }
   sum.retain(row => replace(edit @is_odd[row], false))
+  sum.shrink_to_fit()  // The result may be stored, and most of a long sum cancels.
   sum
 }
