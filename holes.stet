@@ -4,6 +4,8 @@
 
 pub module
 
+part proofs/holes
+
 import ./src/cycles
 import ./src/graph { Graph }
 import ./src/ledger { Bar, Step }
@@ -62,6 +64,10 @@ pub type Barcode {
   pub readonly limits: Limits,
   steps: List<Step>,
 }
+  // At every scale, the alternating count of living features equals that of the simplices built.
+  claim every scale: F64 {
+    counts_agree(@features, @steps, @limits.max_dimension, scale)
+  }
 
 // Finds the features of the items. `distance` is called once for each pair, with the earlier item
 // first. It needn't obey the triangle inequality, and may return infinity to keep a pair apart.
@@ -82,13 +88,25 @@ pub fn find<Item: Any, E>(
 fn barcode_of(nearby: Graph, limits: Limits) -> Barcode {
   history = sweep.run(nearby, limits.max_dimension, limits.max_simplices)
   var features = history.bars.map(bar => feature_of(nearby, bar))
+  spec unsorted = features
 
   // The bars come in order of death, which a stable sort keeps.
   features.sort_by(feature => (feature.kind.dimension, feature.birth))
+  prove every scale: F64 {
+    counts_agree(features, history.steps, limits.max_dimension, scale)
+  } by {
+    weigh_bars(history.bars, unsorted, scale)
+    permutation_sum(features, unsorted, feature => feature.weight(scale))
+    weigh_features(features, scale)
+    weigh_steps(history.steps, limits.max_dimension, scale)
+  }
+
   Barcode { features, limits, steps: history.steps }
 }
 
 fn feature_of(nearby: Graph, bar: Bar) -> Feature {
+  claim describes(result, bar)
+
   kind = Kind.all[bar.origin.dimension]
   cycle = if kind == :loop { cycles.closed_by(nearby, bar.origin.number) } else { [] }
   Feature { kind, birth: bar.birth, death: bar.death, cycle }
@@ -107,11 +125,15 @@ pub fn Barcode.outlasting(self, threshold: Scale) -> List<Feature> {
 
 // The number of features of one kind that are alive at a scale, which is its Betti number.
 pub fn Barcode.count_alive(self, kind: Kind, scale: F64) -> Int {
+  claim result == alive_at(@features, kind, scale)
+
   @features.count(feature => feature.kind == kind and feature.is_alive_at(scale))
 }
 
 // The number of simplices of one dimension that have been built by a scale.
 pub fn Barcode.count_simplices(self, dimension: Dimension, scale: F64) -> Int {
+  claim result == built_by(@steps, dimension, scale)
+
   @steps.sum(step => if step.scale <= scale { step.simplices[dimension] } else { 0 })
 }
 
@@ -120,5 +142,34 @@ pub fn Barcode.count_simplices(self, dimension: Dimension, scale: F64) -> Int {
 // Those say nothing about the data and aren't listed, but they're the alternating count's last
 // term.
 pub fn Barcode.count_leftovers(self, scale: F64) -> Int {
+  claim result == leftovers_by(@steps, scale)
+
   @steps.sum(step => if step.scale <= scale { step.leftovers } else { 0 })
+}
+
+// The claims above are written in these terms.
+
+// Leftovers count as features of the highest dimension that's built.
+spec fn counts_agree(features: [Feature], steps: [Step], max_dimension: Int, scale: F64) -> Bool {
+  alive = alive_at(features, :cluster, scale)
+    - alive_at(features, :loop, scale)
+    + alive_at(features, :void, scale)
+  built = built_by(steps, 0, scale)
+    - built_by(steps, 1, scale)
+    + built_by(steps, 2, scale)
+    - built_by(steps, 3, scale)
+  leftovers = leftovers_by(steps, scale)
+  built == if max_dimension == 2 { alive + leftovers } else { alive - leftovers }
+}
+
+spec fn alive_at(features: [Feature], kind: Kind, scale: F64) -> Int {
+  features.count(feature => feature.kind == kind and feature.is_alive_at(scale))
+}
+
+spec fn built_by(steps: [Step], dimension: Dimension, scale: F64) -> Int {
+  steps.sum(step => if step.scale <= scale { step.simplices[dimension] } else { 0 })
+}
+
+spec fn leftovers_by(steps: [Step], scale: F64) -> Int {
+  steps.sum(step => if step.scale <= scale { step.leftovers } else { 0 })
 }

@@ -36,6 +36,15 @@ pub type Ledger {
   births: Map<Simplex, Scale> = Map(),
   ended: List<Bar> = [],
 }
+  claim every origin, birth in @births { origin.dimension < @max_dimension and birth <= @now.scale }
+  // The two alternating counts agree at every scale.
+  claim every scale: F64 {
+    @ended.sum(bar => bar.weight(scale))
+        + @births.entry_list()
+          .sum(entry => if entry.value <= scale { sign(entry.key.dimension) } else { 0 })
+      == @earlier.sum(step => step.weight(@max_dimension, scale))
+        + @now.weight(@max_dimension, scale)
+  }
 
 pub fn Ledger.new(max_dimension: MaxDimension) -> Ledger {
   Ledger { max_dimension, now: Step { scale: 0.0 } }
@@ -75,10 +84,36 @@ pub fn Ledger.add_leftovers(edit self, count: Size) {
 
 // Marks the features that are still alive as open-ended.
 pub fn Ledger.finish(take self) -> History {
+  claim result.is_balanced(old @max_dimension)
+
   alive = @births.entry_list()
     .map(entry => Bar { origin: entry.key, birth: entry.value, death: :open_ended })
 
   @ended.append(alive)
   @earlier.push(@now)
   History { bars: take @ended, steps: take @earlier }
+}
+
+// The claims above are written in these terms.
+
+pub spec fn sign(dimension: Int) -> Int {
+  if dimension % 2 == 0 { 1 } else { -1 }
+}
+
+// What a feature adds to the alternating count of those that are alive at a scale.
+pub spec fn Bar.weight(self, scale: F64) -> Int {
+  if @birth <= scale and @death.is_after(scale) { sign(@origin.dimension) } else { 0 }
+}
+
+// What a step adds to the alternating count of simplices at a scale, less what its leftovers add.
+pub spec fn Step.weight(self, max_dimension: Int, scale: F64) -> Int {
+  built = @simplices[0] - @simplices[1] + @simplices[2] - @simplices[3]
+  leftovers = if max_dimension == 2 { @leftovers } else { -@leftovers }
+  if @scale <= scale { built - leftovers } else { 0 }
+}
+
+pub spec fn History.is_balanced(self, max_dimension: Int) -> Bool {
+  every scale: F64 {
+    @bars.sum(bar => bar.weight(scale)) == @steps.sum(step => step.weight(max_dimension, scale))
+  }
 }

@@ -26,6 +26,8 @@ type Sweep { ledger: Ledger, matrices: List<Matrix> }
 pub fn run(graph: Graph, max_dimension: MaxDimension, max_simplices: Size) -> History {
   require graph.item_count() <= max_simplices
 
+  claim if succeeds { result.is_balanced(max_dimension) }
+
   var complex = Complex.new(graph)
   var sweep = Sweep {
     ledger: Ledger.new(max_dimension),

@@ -1,0 +1,35 @@
+// Carries the ledger's balance over to the counts that a Barcode gives.
+
+part of holes
+
+spec fn describes(feature: Feature, bar: Bar) -> Bool {
+  feature.kind.dimension == bar.origin.dimension
+    and identical(feature.birth, bar.birth)
+    and identical(feature.death, bar.death)
+}
+
+spec fn Feature.weight(self, scale: F64) -> Int {
+  if @is_alive_at(scale) { ledger.sign(@kind.dimension) } else { 0 }
+}
+
+proof fn weigh_bars(bars: [Bar], features: [Feature], scale: F64) {
+  require features.size == bars.size, every i, bar in bars { describes(features[i], bar) }
+
+  claim bars.sum(bar => bar.weight(scale)) == features.sum(feature => feature.weight(scale))
+}
+
+proof fn weigh_features(features: [Feature], scale: F64) {
+  claim features.sum(feature => feature.weight(scale))
+    == alive_at(features, :cluster, scale)
+      - alive_at(features, :loop, scale)
+      + alive_at(features, :void, scale)
+}
+
+proof fn weigh_steps(steps: [Step], max_dimension: Int, scale: F64) {
+  claim steps.sum(step => step.weight(max_dimension, scale))
+    == built_by(steps, 0, scale)
+      - built_by(steps, 1, scale)
+      + built_by(steps, 2, scale)
+      - built_by(steps, 3, scale)
+      - if max_dimension == 2 { leftovers_by(steps, scale) } else { -leftovers_by(steps, scale) }
+}
