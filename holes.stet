@@ -76,6 +76,24 @@ pub fn find<Item: Any, E>(
   distance: fn(Item, Item) -> F64 fails E,
   limits: Limits,
 ) -> Barcode fails E | BadDistance | TooLarge {
+  // Each loop's cycle is closed, and each of its steps joins two items that are no further apart
+  // than the loop's birth.
+  claim if succeeds {
+    every feature in result.features {
+      if feature.kind == :loop {
+        feature.cycle.size >= 3
+          and feature.cycle.first() == feature.cycle.last()
+          and every i in 1..feature.cycle.size {
+            a = min(feature.cycle[i - 1], feature.cycle[i])
+            b = max(feature.cycle[i - 1], feature.cycle[i])
+            a < b < items.size
+              and distance(items[a], items[b]) returns length
+              and length <= feature.birth
+          }
+      }
+    }
+  }
+
   Limits { max_scale, max_simplices, .. } = limits
   if items.size > max_simplices { fail TooLarge { max_simplices, scale: 0.0 } }
 
@@ -86,6 +104,10 @@ pub fn find<Item: Any, E>(
 }
 
 fn barcode_of(nearby: Graph, limits: Limits) -> Barcode {
+  claim if succeeds {
+    every feature in result.features { has_its_cycle(feature, nearby) }
+  }
+
   history = sweep.run(nearby, limits.max_dimension, limits.max_simplices)
   var features = history.bars.map(bar => feature_of(nearby, bar))
   spec unsorted = features
@@ -106,6 +128,7 @@ fn barcode_of(nearby: Graph, limits: Limits) -> Barcode {
 
 fn feature_of(nearby: Graph, bar: Bar) -> Feature {
   claim describes(result, bar)
+  claim if ledger.is_dated(bar.origin, bar.birth, nearby.edges) { has_its_cycle(result, nearby) }
 
   kind = Kind.all[bar.origin.dimension]
   cycle = if kind == :loop { cycles.closed_by(nearby, bar.origin.number) } else { [] }

@@ -1,4 +1,4 @@
-// Carries the ledger's balance over to the counts that a Barcode gives.
+// Carries what's proved of the ledger's bars and steps over to a Barcode's features and counts.
 
 part of holes
 
@@ -6,6 +6,10 @@ spec fn describes(feature: Feature, bar: Bar) -> Bool {
   feature.kind.dimension == bar.origin.dimension
     and identical(feature.birth, bar.birth)
     and identical(feature.death, bar.death)
+}
+
+spec fn has_its_cycle(feature: Feature, nearby: Graph) -> Bool {
+  feature.kind != :loop or cycles.is_cycle(feature.cycle, nearby.edges, feature.birth)
 }
 
 spec fn Feature.weight(self, scale: F64) -> Int {

@@ -4,7 +4,7 @@
 // loop that the edge started. A reduced column would give one that can wander, or be in several
 // pieces. This gives a single ring with as few edges as possible.
 
-import ./graph { Edge, Graph }
+import ./graph { Edge, Graph, are_joined }
 
 // An item that the search has reached, and the position of the visit that led to it.
 data Visit { item: Size, from: Size? }
@@ -12,6 +12,8 @@ data Visit { item: Size, from: Size? }
 // Returns the items of the shortest cycle that this edge closes, with the first repeated at the
 // end. The edge has to be one that started a loop.
 pub fn closed_by(graph: Graph, edge: Size) -> List<Size> {
+  claim is_cycle(result, graph.edges, graph.edges[edge].length)
+
   Edge { a, b, .. } = graph.edges[edge]
   [a, b] + trace_back(search(graph, a, b, edge))
 }
@@ -19,10 +21,22 @@ pub fn closed_by(graph: Graph, edge: Size) -> List<Size> {
 // Searches breadth first, by edges older than `before`, until it visits a neighbor of `goal`.
 // Stopping a step short saves the widest round of the search.
 fn search(graph: Graph, start: Size, goal: Size, before: Size) -> List<Visit> {
+  require before < graph.edges.size
+
+  spec scale = graph.edges[before].length
+  claim is_tree(result, start, graph.edges, scale)
+  claim result.last() is some(visit) and are_joined(graph.edges, goal, visit.item, scale)
+
   beside_goal = Set.of(graph.links_before(goal, before).map(link => link.item))
   var visits: List<Visit> = [Visit { item: start, from: none }], seen = Set.of([start]), at = 0
   while at < visits.size {
-    for link in graph.links_before(visits[at].item, before) {
+    invariant is_tree(visits, start, graph.edges, scale)
+
+    item = visits[at].item
+    for link in graph.links_before(item, before) {
+      invariant is_tree(visits, start, graph.edges, scale)
+      invariant at < visits.size and visits[at].item == item
+
       if not seen.add(link.item) { continue }
       visits.push(Visit { item: link.item, from: at })
       if beside_goal.has(link.item) { return visits }
@@ -36,12 +50,49 @@ fn search(graph: Graph, start: Size, goal: Size, before: Size) -> List<Visit> {
 
 // Returns the items on the way from the last visit back to the first.
 fn trace_back(visits: [Visit]) -> List<Size> {
+  claim result.size > 0
+    and any visit in visits { visit.from is none and visit.item == result[result.size - 1] }
+  claim result[0] == visits[visits.size - 1].item
+  claim every i in 1..result.size { leads_back(visits, result[i - 1], result[i]) }
+
   var at = visits.size - 1
   var path: List<Size> = [visits[at].item]
   while visits[at].from is some(earlier) {
+    invariant 0 <= at < visits.size and path.size > 0 and path[path.size - 1] == visits[at].item
+    invariant every i in 1..path.size { leads_back(visits, path[i - 1], path[i]) }
+
     at = earlier
     path.push(visits[at].item)
   }
 
   path
+}
+
+// The claims above are written in these terms.
+
+// It ends where it starts, and each step is along an edge that's present at this scale.
+pub spec fn is_cycle(items: [Size], edges: [Edge], scale: F64) -> Bool {
+  items.size >= 3
+    and items[0] == items[items.size - 1]
+    and every i in 1..items.size { are_joined(edges, items[i - 1], items[i], scale) }
+}
+
+// Every visit is to the root, or came along an edge from an earlier one.
+spec fn is_tree(visits: [Visit], root: Size, edges: [Edge], scale: F64) -> Bool {
+  every at, visit in visits {
+    if visit.from is some(from) {
+      from < at and are_joined(edges, visits[from].item, visit.item, scale)
+    } else {
+      visit.item == root
+    }
+  }
+}
+
+spec fn leads_back(visits: [Visit], later: Size, earlier: Size) -> Bool {
+  any visit in visits {
+    visit.item == later
+      and visit.from is some(from)
+      and from < visits.size
+      and visits[from].item == earlier
+  }
 }

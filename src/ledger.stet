@@ -1,7 +1,7 @@
 // Records what each simplex did as the scale grew. A simplex either starts a feature of its own
 // dimension or ends one a dimension lower, and can only be counted here by saying which.
 
-import ./graph { Scale }
+import ./graph { Edge, Scale }
 
 // Of a simplex: 0 for an item, 1 for an edge, 2 for a triangle and 3 for a tetrahedron.
 pub type Dimension = Int where 0 <= it <= 3
@@ -31,7 +31,7 @@ pub data History { bars: List<Bar>, steps: List<Step> }
 pub type Ledger {
   pub readonly max_dimension: MaxDimension,
   pub readonly simplex_count: Size = 0,
-  now: Step,
+  pub readonly now: Step,
   earlier: List<Step> = [],
   births: Map<Simplex, Scale> = Map(),
   ended: List<Bar> = [],
@@ -85,6 +85,11 @@ pub fn Ledger.add_leftovers(edit self, count: Size) {
 // Marks the features that are still alive as open-ended.
 pub fn Ledger.finish(take self) -> History {
   claim result.is_balanced(old @max_dimension)
+  claim every edges: List<Edge> {
+    if (old self).has_dates_from(edges) {
+      every bar in result.bars { is_dated(bar.origin, bar.birth, edges) }
+    }
+  }
 
   alive = @births.entry_list()
     .map(entry => Bar { origin: entry.key, birth: entry.value, death: :open_ended })
@@ -116,4 +121,14 @@ pub spec fn History.is_balanced(self, max_dimension: Int) -> Bool {
   every scale: F64 {
     @bars.sum(bar => bar.weight(scale)) == @steps.sum(step => step.weight(max_dimension, scale))
   }
+}
+
+// A loop is born at the length of the edge that started it.
+pub spec fn is_dated(origin: Simplex, birth: F64, edges: [Edge]) -> Bool {
+  origin.dimension != 1 or (origin.number < edges.size and birth == edges[origin.number].length)
+}
+
+pub spec fn Ledger.has_dates_from(self, edges: [Edge]) -> Bool {
+  (every origin, birth in @births { is_dated(origin, birth, edges) })
+    and every bar in @ended { is_dated(bar.origin, bar.birth, edges) }
 }

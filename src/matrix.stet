@@ -25,6 +25,8 @@ pub type Matrix {
 
 pub fn Matrix.new() -> Matrix { Matrix {} }
 
+pub spec fn Matrix.row_count(self) -> Int { @rows.size }
+
 // Adds the row of a simplex that either started a feature or ended one, and returns its number.
 pub fn Matrix.add_row(edit self, starts_feature: Bool) -> Size {
   @rows.push(if starts_feature { :living } else { :cleared })
@@ -35,6 +37,8 @@ pub fn Matrix.add_row(edit self, starts_feature: Bool) -> Size {
 // Reduces the column of a simplex that has these faces. Returns the row whose feature it ends, or
 // none if the column comes to zero, in which case the simplex starts a feature of its own.
 pub fn Matrix.add_column(edit self, faces: [Size]) -> Size? {
+  claim @row_count() == (old self).row_count()
+
   if faces.all(face => @rows[face] is :cleared) { return none }  // Most columns end here.
 
   for face in faces {

@@ -1,8 +1,8 @@
 // Grows the scale from 0, and reduces each simplex's column as soon as the simplex is built.
 
 import ./complex { Complex }
-import ./graph { Graph, Scale }
-import ./ledger { Dimension, History, Ledger, MaxDimension, Simplex }
+import ./graph { Edge, Graph, Scale }
+import ./ledger { Dimension, History, Ledger, MaxDimension, Simplex, is_dated }
 import ./matrix { Matrix }
 
 // `scale` is the least at which there are more than `max_simplices`.
@@ -22,11 +22,15 @@ pub fn TooLarge.fitting_scale(self) -> Scale? {
 // `matrices[d]` has a row for each simplex of dimension d, and a column for each of dimension
 // d + 1.
 type Sweep { ledger: Ledger, matrices: List<Matrix> }
+  claim @matrices.size == @ledger.max_dimension
 
 pub fn run(graph: Graph, max_dimension: MaxDimension, max_simplices: Size) -> History {
   require graph.item_count() <= max_simplices
 
   claim if succeeds { result.is_balanced(max_dimension) }
+  claim if succeeds {
+    every bar in result.bars { is_dated(bar.origin, bar.birth, graph.edges) }
+  }
 
   var complex = Complex.new(graph)
   var sweep = Sweep {
@@ -34,16 +38,33 @@ pub fn run(graph: Graph, max_dimension: MaxDimension, max_simplices: Size) -> Hi
     matrices: List.filled(max_dimension, Matrix.new()),
   }
 
-  for _ in 0..graph.item_count() { sweep.start_feature(0) }
+  for _ in 0..graph.item_count() {
+    invariant sweep.has_added(graph.edges, 0)
+
+    sweep.start_feature(0)
+  }
+
   for number, edge in graph.edges {
+    invariant sweep.ledger.max_dimension == max_dimension
+    invariant sweep.has_added(graph.edges, number)
+
     sweep.ledger.advance(edge.length)
     sweep.add_simplex([edge.a, edge.b])
     if max_dimension >= 2 {
-      complex.add_edge(graph, number, faces => sweep.add_simplex(faces))
+      complex.add_edge(graph, number, faces => {
+        invariant sweep.has_added(graph.edges, number + 1)
+
+        sweep.add_simplex(faces)
+      })
     }
 
     if max_dimension == 3 {
-      redundant = complex.add_tetrahedra(graph, faces => sweep.add_simplex(faces))
+      redundant = complex.add_tetrahedra(graph, faces => {
+        invariant sweep.has_added(graph.edges, number + 1)
+
+        sweep.add_simplex(faces)
+      })
+
       sweep.ledger.add_leftovers(redundant)
     }
 
@@ -56,6 +77,8 @@ pub fn run(graph: Graph, max_dimension: MaxDimension, max_simplices: Size) -> Hi
 }
 
 fn Sweep.add_simplex(edit self, faces: [Size]) {
+  claim @has_one_more(old self, faces.size - 1)
+
   dimension: Dimension = faces.size - 1
   is_highest = dimension == @ledger.max_dimension
   if @matrices[dimension - 1].add_column(faces) is some(number) {
@@ -69,6 +92,32 @@ fn Sweep.add_simplex(edit self, faces: [Size]) {
 }
 
 fn Sweep.start_feature(edit self, dimension: Dimension) {
+  claim @has_one_more(old self, dimension)
+
   number = @matrices[dimension].add_row(starts_feature: true)
   @ledger.start_feature(Simplex { dimension, number })
+}
+
+// The claims above are written in these terms.
+
+// This many edges have a row, and each loop so far was born with its edge.
+spec fn Sweep.has_added(self, edges: [Edge], count: Int) -> Bool {
+  @ledger.has_dates_from(edges) and (@matrices.size < 2 or @matrices[1].row_count() == count)
+}
+
+// Adding a simplex keeps `has_added` true, provided that an edge is added at its own length.
+spec fn Sweep.has_one_more(self, before: Sweep, dimension: Int) -> Bool {
+  @ledger.max_dimension == before.ledger.max_dimension and every edges: List<Edge> {
+    every count: Size {
+      if before.has_added(edges, count) {
+        if dimension != 1 {
+          @has_added(edges, count)
+        } else if count < edges.size and edges[count].length == before.ledger.now.scale {
+          @has_added(edges, count + 1)
+        } else {
+          true
+        }
+      }
+    }
+  }
 }
