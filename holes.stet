@@ -64,6 +64,12 @@ pub type Barcode {
   pub readonly limits: Limits,
   steps: List<Step>,
 }
+  // A feature is open-ended just if it's alive at the scale limit, and any other dies after its
+  // birth.
+  claim every feature in @features {
+    (feature.death is :open_ended) == feature.is_alive_at(@limits.max_scale)
+      and feature.is_alive_at(feature.birth)
+  }
   // At every scale, the alternating count of living features equals that of the simplices built.
   claim every scale: F64 {
     counts_agree(@features, @steps, @limits.max_dimension, scale)
@@ -76,6 +82,8 @@ pub fn find<Item: Any, E>(
   distance: fn(Item, Item) -> F64 fails E,
   limits: Limits,
 ) -> Barcode fails E | BadDistance | TooLarge {
+  claim if succeeds { identical(result.limits, limits) }
+
   // Each loop's cycle is closed, and each of its steps joins two items that are no further apart
   // than the loop's birth.
   claim if succeeds {
@@ -104,6 +112,9 @@ pub fn find<Item: Any, E>(
 }
 
 fn barcode_of(nearby: Graph, limits: Limits) -> Barcode {
+  proved require nearby.is_within(limits.max_scale)
+
+  claim if succeeds { identical(result.limits, limits) }
   claim if succeeds {
     every feature in result.features { has_its_cycle(feature, nearby) }
   }

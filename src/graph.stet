@@ -47,6 +47,7 @@ pub fn measure<E>(
   claim if succeeds {
     every edge in result {
       edge.a < edge.b < item_count
+        and edge.length <= max_scale
         and distance(edge.a, edge.b) returns length
         and length == edge.length
     }
@@ -57,16 +58,22 @@ pub fn measure<E>(
   for a in 0..item_count {
     invariant every edge in edges {
       edge.a < edge.b < item_count
+        and edge.length <= max_scale
         and distance(edge.a, edge.b) returns known
         and known == edge.length
     }
 
+    invariant cutoff <= max_scale
+
     for b in a + 1..item_count {
       invariant every edge in edges {
         edge.a < edge.b < item_count
+          and edge.length <= max_scale
           and distance(edge.a, edge.b) returns known
           and known == edge.length
       }
+
+      invariant cutoff <= max_scale
 
       length = distance(a, b)
       if length > cutoff { continue }
@@ -136,6 +143,10 @@ pub spec fn is_by_length(edges: [Edge]) -> Bool {
   every j in 0..edges.size {
     every i in 0..j { edges[i].length <= edges[j].length }
   }
+}
+
+pub spec fn Graph.is_within(self, scale: F64) -> Bool {
+  every edge in @edges { edge.length <= scale }
 }
 
 pub spec fn Edge.joins(self, one: Int, other: Int) -> Bool {

@@ -37,6 +37,7 @@ pub type Ledger {
   ended: List<Bar> = [],
 }
   claim every origin, birth in @births { origin.dimension < @max_dimension and birth <= @now.scale }
+  claim every bar in @ended { bar.is_within(@now.scale) }
   // The two alternating counts agree at every scale.
   claim every scale: F64 {
     @ended.sum(bar => bar.weight(scale))
@@ -85,6 +86,7 @@ pub fn Ledger.add_leftovers(edit self, count: Size) {
 // Marks the features that are still alive as open-ended.
 pub fn Ledger.finish(take self) -> History {
   claim result.is_balanced(old @max_dimension)
+  claim every bar in result.bars { bar.is_within(old @now.scale) }
   claim every edges: List<Edge> {
     if (old self).has_dates_from(edges) {
       every bar in result.bars { is_dated(bar.origin, bar.birth, edges) }
@@ -121,6 +123,11 @@ pub spec fn History.is_balanced(self, max_dimension: Int) -> Bool {
   every scale: F64 {
     @bars.sum(bar => bar.weight(scale)) == @steps.sum(step => step.weight(max_dimension, scale))
   }
+}
+
+// A feature is born by this scale, and if it has a death, that's after its birth and by this scale.
+pub spec fn Bar.is_within(self, scale: F64) -> Bool {
+  if @death is :at(death) { @birth < death <= scale } else { @birth <= scale }
 }
 
 // A loop is born at the length of the edge that started it.

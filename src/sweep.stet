@@ -32,6 +32,12 @@ pub fn run(graph: Graph, max_dimension: MaxDimension, max_simplices: Size) -> Hi
     every bar in result.bars { is_dated(bar.origin, bar.birth, graph.edges) }
   }
 
+  claim every limit: Scale {
+    if succeeds and graph.is_within(limit) {
+      every bar in result.bars { bar.is_within(limit) }
+    }
+  }
+
   var complex = Complex.new(graph)
   var sweep = Sweep {
     ledger: Ledger.new(max_dimension),
@@ -39,7 +45,7 @@ pub fn run(graph: Graph, max_dimension: MaxDimension, max_simplices: Size) -> Hi
   }
 
   for _ in 0..graph.item_count() {
-    invariant sweep.has_added(graph.edges, 0)
+    invariant sweep.has_added(graph.edges, 0) and sweep.ledger.now.scale == 0.0
 
     sweep.start_feature(0)
   }
@@ -47,12 +53,14 @@ pub fn run(graph: Graph, max_dimension: MaxDimension, max_simplices: Size) -> Hi
   for number, edge in graph.edges {
     invariant sweep.ledger.max_dimension == max_dimension
     invariant sweep.has_added(graph.edges, number)
+    invariant sweep.ledger.now.scale
+      == if number == 0 { 0.0 } else { graph.edges[number - 1].length }
 
     sweep.ledger.advance(edge.length)
     sweep.add_simplex([edge.a, edge.b])
     if max_dimension >= 2 {
       complex.add_edge(graph, number, faces => {
-        invariant sweep.has_added(graph.edges, number + 1)
+        invariant sweep.has_added(graph.edges, number + 1) and sweep.ledger.now.scale == edge.length
 
         sweep.add_simplex(faces)
       })
@@ -60,7 +68,7 @@ pub fn run(graph: Graph, max_dimension: MaxDimension, max_simplices: Size) -> Hi
 
     if max_dimension == 3 {
       redundant = complex.add_tetrahedra(graph, faces => {
-        invariant sweep.has_added(graph.edges, number + 1)
+        invariant sweep.has_added(graph.edges, number + 1) and sweep.ledger.now.scale == edge.length
 
         sweep.add_simplex(faces)
       })
@@ -107,17 +115,19 @@ spec fn Sweep.has_added(self, edges: [Edge], count: Int) -> Bool {
 
 // Adding a simplex keeps `has_added` true, provided that an edge is added at its own length.
 spec fn Sweep.has_one_more(self, before: Sweep, dimension: Int) -> Bool {
-  @ledger.max_dimension == before.ledger.max_dimension and every edges: List<Edge> {
-    every count: Size {
-      if before.has_added(edges, count) {
-        if dimension != 1 {
-          @has_added(edges, count)
-        } else if count < edges.size and edges[count].length == before.ledger.now.scale {
-          @has_added(edges, count + 1)
-        } else {
-          true
+  @ledger.max_dimension == before.ledger.max_dimension
+    and @ledger.now.scale == before.ledger.now.scale
+    and every edges: List<Edge> {
+      every count: Size {
+        if before.has_added(edges, count) {
+          if dimension != 1 {
+            @has_added(edges, count)
+          } else if count < edges.size and edges[count].length == before.ledger.now.scale {
+            @has_added(edges, count + 1)
+          } else {
+            true
+          }
         }
       }
     }
-  }
 }
