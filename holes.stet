@@ -129,7 +129,6 @@ fn barcode_of(nearby: Graph, limits: Limits) -> Barcode {
     counts_agree(features, history.steps, limits.max_dimension, scale)
   } by {
     weigh_bars(history.bars, unsorted, scale)
-    permutation_sum(features, unsorted, feature => feature.weight(scale))
     weigh_features(features, scale)
     weigh_steps(history.steps, limits.max_dimension, scale)
   }

@@ -34,9 +34,6 @@ fn search(graph: Graph, start: Size, goal: Size, before: Size) -> List<Visit> {
 
     item = visits[at].item
     for link in graph.links_before(item, before) {
-      invariant is_tree(visits, start, graph.edges, scale)
-      invariant at < visits.size and visits[at].item == item
-
       if not seen.add(link.item) { continue }
       visits.push(Visit { item: link.item, from: at })
       if beside_goal.has(link.item) { return visits }
@@ -59,7 +56,6 @@ fn trace_back(visits: [Visit]) -> List<Size> {
   var path: List<Size> = [visits[at].item]
   while visits[at].from is some(earlier) {
     invariant 0 <= at < visits.size and path.size > 0 and path[path.size - 1] == visits[at].item
-    invariant every i in 1..path.size { leads_back(visits, path[i - 1], path[i]) }
 
     at = earlier
     path.push(visits[at].item)

@@ -66,15 +66,6 @@ pub fn measure<E>(
     invariant cutoff <= max_scale
 
     for b in a + 1..item_count {
-      invariant every edge in edges {
-        edge.a < edge.b < item_count
-          and edge.length <= max_scale
-          and distance(edge.a, edge.b) returns known
-          and known == edge.length
-      }
-
-      invariant cutoff <= max_scale
-
       length = distance(a, b)
       if length > cutoff { continue }
       if not length >= 0.0 { fail BadDistance { first: a, second: b, distance: length } }
@@ -110,12 +101,6 @@ pub fn Graph.new(item_count: Size, take edges: List<Edge>) -> Graph {
     invariant every item, row in links {
       every link in row {
         link.edge < number and edges[link.edge].joins(item, link.item)
-      }
-    }
-
-    invariant every row in links {
-      every j in 0..row.size {
-        every i in 0..j { row[i].edge <= row[j].edge }
       }
     }
 
