@@ -1,4 +1,5 @@
 import holes { BadDistance, Barcode, Death, Kind, Limits }
+import random
 import ./shapes { Point, around, distance, numbers, octahedron, plenty, rectangle }
 
 fn up_to(max_scale: F64) -> Limits { Limits { max_scale, max_simplices: plenty } }
@@ -82,6 +83,19 @@ test "five copies of an item are one cluster, with a tetrahedron left over" {
   expect barcode.features.size == 1 and lives(barcode, :cluster) == [(0.0, :open_ended)]
   expect numbers(4).map(dimension => barcode.count_simplices(dimension, 0.0)) == [5, 10, 10, 5]
   expect barcode.count_leftovers(0.0) == 1
+}
+
+// Most of the distances tie, so another order of the items is another order of the simplices.
+test "the order of the items changes no birth or death" {
+  var rng = random.new(each(0..3)), items = numbers(40)
+  lengths = List.filled_by(40 * 40, _ => F64(1 + rng.below(20)))
+  barcodes = List.filled_by(2, _ => {
+    rng.shuffle(edit items)
+    holes.find(items, (a, b) => lengths[min(a, b) * 40 + max(a, b)], up_to(20.0))
+  })
+
+  expect lives(barcodes[0], :void).size > 30
+  for kind in Kind.all { expect lives(barcodes[0], kind) == lives(barcodes[1], kind) }
 }
 
 // Each edge here has more triangles than the 64 that the shortcut for tetrahedra keeps track of.
