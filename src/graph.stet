@@ -117,6 +117,7 @@ pub fn Graph.item_count(self) -> Size { @links.size }
 pub fn Graph.links_before(self, item: Size, edge: Size) -> [Link] {
   require edge < @edges.size
 
+  claim every link in @links[item] { result.has(link) == (link.edge < edge) }
   claim every link in result { are_joined(@edges, item, link.item, @edges[edge].length) }
 
   @links[item][..@links[item].partition_point(link => link.edge < edge)]
