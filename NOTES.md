@@ -24,3 +24,6 @@
 ## Other rules
 - Edges of equal length are added in the order of their items' positions. That can decide which
   example cycle a loop gets, but never a birth or a death.
+- A feature that would be born and die at the same scale isn't listed, so copies of an item make one
+  cluster from the start.
+- Counts at a scale past the limit are those at the limit.
