@@ -1,0 +1,124 @@
+// Data that's too large for the model. The shortcut for tetrahedra treats an edge's first 64
+// triangles differently from the rest, so most of these have edges with more than that.
+
+import holes { Barcode, Death, Limits }
+import random
+import ./shapes { Point, around, distance, numbers }
+import ./textbook { Life, lives_of, simplices_of }
+
+type Seed = Int where 0 <= it <= 1_000_000
+
+const no_limit = 1_000_000_000
+
+// `length` is asked about each pair once, with the earlier item first.
+fn table_of(count: Size, length: fn(Size, Size) -> F64) -> List<List<F64>> {
+  var distances = List.filled(count, List.filled(count, 0.0))
+  for b in 0..count {
+    for a in 0..b {
+      distances[a][b] = length(a, b)
+      distances[b][a] = distances[a][b]
+    }
+  }
+
+  distances
+}
+
+fn lives_in(barcode: Barcode) -> List<Life> {
+  barcode.features.map(feature => Life {
+    dimension: feature.kind.dimension,
+    birth: feature.birth,
+    death: if feature.death is :at(scale) { scale } else { F64.infinity() },
+  })
+}
+
+// Compares every birth, death and count with the textbook's, and returns the features.
+fn compare(distances: [List<F64>], max_scale: F64) -> List<Life> {
+  simplices = simplices_of(distances, max_scale)
+  lives = lives_of(simplices)
+  for max_dimension in 1..4 {
+    limits = Limits { max_scale, max_simplices: no_limit, max_dimension }
+    barcode = holes.find(numbers(distances.size), (a, b) => distances[a][b], limits)
+    expect lives_in(barcode) == lives.filter(life => life.dimension < max_dimension)
+    for dimension in 0..=max_dimension {
+      for scale in [0.0, max_scale / 2.0, max_scale] {
+        expect barcode.count_simplices(dimension, scale)
+          == simplices[dimension].count(simplex => simplex.scale <= scale)
+      }
+    }
+  }
+
+  lives
+}
+
+// The most triangles that come with one edge, counting only those whose other edges are shorter.
+fn widest_fan(distances: [List<F64>], max_scale: F64) -> Int {
+  var widest = 0
+  for a, from_a in distances {
+    for b, length in from_a[..a] {
+      if length > max_scale { continue }
+      fan = numbers(distances.size).count(c => max(from_a[c], distances[b][c]) < length)
+      widest = max(widest, fan)
+    }
+  }
+
+  widest
+}
+
+// A few hubs are near to nearly all of a sparse tangle, and are joined to each other late. So each
+// loop in the tangle makes a void between two hubs, which only their edge's tetrahedra can end.
+test "hubs in a tangle have the textbook's features" (seed: Seed, has_ties: Bool) {
+  set_time_limit(120s)
+  var rng = random.new(seed), is_hub = numbers(110).map(item => item < 4)
+  rng.shuffle(edit is_hub)
+  distances = table_of(is_hub.size, (a, b) => {
+    length = match Int(is_hub[a]) + Int(is_hub[b]) {
+      0 => 90.0 * rng.float()
+      1 => 8.0 * rng.float()
+      else => 7.5 + 2.0 * rng.float()
+    }
+
+    if has_ties { length.ceil() } else { length }
+  })
+
+  expect widest_fan(distances, 10.0) > 80
+  expect compare(distances, 10.0).count(life => life.dimension == 2 and life.death <= 10.0) > 64
+}
+
+// Items 0 and 1 are hubs, which reach a dense core first and then a sparse rim. So the triangles on
+// the hubs' edge run out of the core and into the rim at about the 64th.
+test "a void is ended by an edge's late triangles" {
+  set_time_limit(120s)
+  core = each(62, 63, 64, 65, 66)
+  var rng = random.new(core)
+  distances = table_of(2 + core + 20, (a, b) => {
+    if b == 1 { return 9.0 }
+    if a < 2 {
+      return if b < 2 + core { 1.0 + rng.float() } else { 2.0 + rng.float() }
+    }
+
+    rng.float() * if b < 2 + core { 30.0 } else if a < 2 + core { 100.0 } else { 30.0 }
+  })
+
+  expect widest_fan(distances, 9.0) == core + 20
+  expect compare(distances, 9.0).any(life => life.dimension == 2 and life.death == 9.0)
+}
+
+test "a cloud of points has the textbook's features" (seed: Seed) {
+  set_time_limit(120s)
+  var rng = random.new(seed)
+  points = List.filled_by(150, _ => Point { x: rng.float(), y: rng.float(), z: rng.float() })
+  lives = compare(table_of(points.size, (a, b) => distance(points[a], points[b])), 0.3)
+  expect lives.count(life => life.dimension == 1) > 10
+}
+
+// Adamaszek, "Clique complexes and graph powers". An edge of length 67 has up to 70 triangles.
+test "a large ring has the features that theory gives it" {
+  set_time_limit(120s)
+  var items = numbers(198), rng = random.new(1)
+  rng.shuffle(edit items)
+  limits = Limits { max_scale: 67.0, max_simplices: no_limit }
+  lives = lives_in(holes.find(items, (a, b) => around(198, a, b), limits))
+  expect lives.filter(life => life.dimension > 0)
+    == [Life { dimension: 1, birth: 1.0, death: 66.0 }]
+      + List.filled(65, Life { dimension: 2, birth: 66.0, death: 67.0 })
+}
