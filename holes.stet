@@ -55,7 +55,11 @@ pub data Feature {
 }
 
 // A feature is alive at its birth, and not at its death.
-pub fn Feature.is_alive_at(self, scale: F64) -> Bool { @birth <= scale and @death.is_after(scale) }
+pub fn Feature.is_alive_at(self, scale: F64) -> Bool {
+  claim result == if @death is :at(death) { @birth <= scale < death } else { @birth <= scale }
+
+  @birth <= scale and @death.is_after(scale)
+}
 
 // What `find` found. Nothing is built past `limits.max_scale`, so counts stop changing there.
 pub type Barcode {
@@ -149,6 +153,27 @@ fn feature_of(nearby: Graph, bar: Bar) -> Feature {
 // open-ended one that was born less than the threshold before the scale limit is left out, since it
 // could still turn out to be noise.
 pub fn Barcode.outlasting(self, threshold: Scale) -> List<Feature> {
+  claim identical(
+    result,
+    @features.filter(feature => is_known_to_outlast(feature, threshold, @limits.max_scale)),
+  )
+
+  // No feature that's kept dies within the threshold, and none that's dropped was ever seen alive
+  // past it.
+  claim every feature in result {
+    if feature.death is :at(death) { death - feature.birth > threshold }
+  }
+
+  claim every feature in @features {
+    every scale: F64 {
+      if feature.is_alive_at(scale)
+          and scale <= @limits.max_scale
+          and scale - feature.birth > threshold {
+        result.has(feature)
+      }
+    }
+  }
+
   @features.filter(feature => match feature.death {
     :at(death) => death - feature.birth > threshold
     // It's alive at the limit, so it lives for longer than this.
@@ -181,6 +206,14 @@ pub fn Barcode.count_leftovers(self, scale: F64) -> Int {
 }
 
 // The claims above are written in these terms.
+
+spec fn is_known_to_outlast(feature: Feature, threshold: F64, max_scale: F64) -> Bool {
+  if feature.death is :at(death) {
+    death - feature.birth > threshold
+  } else {
+    max_scale - feature.birth >= threshold
+  }
+}
 
 // Leftovers count as features of the highest dimension that's built.
 spec fn counts_agree(features: [Feature], steps: [Step], max_dimension: Int, scale: F64) -> Bool {
