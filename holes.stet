@@ -9,6 +9,7 @@ part proofs/holes
 import ./src/cycles
 import ./src/graph { Graph }
 import ./src/ledger { Bar, Step }
+import ./src/pairs
 import ./src/sweep
 
 // A distance: an F64 that's 0 or more, and may be infinite.
@@ -24,7 +25,7 @@ pub type Dimension = ledger.Dimension
 pub type MaxDimension = ledger.MaxDimension
 
 // The distance function returned NaN or a negative number.
-pub type BadDistance = graph.BadDistance
+pub type BadDistance = pairs.BadDistance
 
 // The items make more simplices than `max_simplices`.
 pub type TooLarge = sweep.TooLarge
@@ -88,6 +89,26 @@ pub fn find<Item: Any, E>(
 ) -> Barcode fails E | BadDistance | TooLarge {
   claim if succeeds { identical(result.limits, limits) }
 
+  // There's no answer if any distance is bad, even one that's past the scale limit.
+  claim if succeeds {
+    every b in 0..items.size {
+      every a in 0..b {
+        distance(items[a], items[b]) returns length and length >= 0.0
+      }
+    }
+  }
+
+  // It only reports a distance that's really bad.
+  claim if every b in 0..items.size {
+    every a in 0..b { distance(items[a], items[b]) returns _ }
+  } {
+    if fails BadDistance(bad) {
+      bad.first < bad.second < items.size
+        and identical(distance(items[bad.first], items[bad.second]), bad.distance)
+        and not bad.distance >= 0.0
+    }
+  }
+
   // Each loop's cycle is closed, and each of its steps joins two items that are no further apart
   // than the loop's birth.
   claim if succeeds {
@@ -111,7 +132,7 @@ pub fn find<Item: Any, E>(
 
   // No edge is lost unnoticed: with the items, as many as are kept are already over the limit.
   edges =
-    graph.measure(items.size, max_scale, max_simplices, (a, b) => distance(items[a], items[b]))
+    pairs.measure(items.size, max_scale, max_simplices, (a, b) => distance(items[a], items[b]))
   barcode_of(Graph.new(items.size, edges), limits)
 }
 

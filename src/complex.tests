@@ -1,4 +1,5 @@
-import ./graph { measure }
+import ./graph
+import ./pairs
 
 // The corners of a simplex, in order, given the corners of everything that could be a face of it.
 fn corners_of(faces: [Size], corners: [List<Size>]) -> List<Size> {
@@ -7,7 +8,7 @@ fn corners_of(faces: [Size], corners: [List<Size>]) -> List<Size> {
 }
 
 test "every triangle and tetrahedron is built once, with its last edge" (lengths: [u8; 49]) {
-  graph = Graph.new(7, measure(7, 5.0, 99, (a, b) => F64(lengths[a * 7 + b] % 8)))
+  graph = Graph.new(7, pairs.measure(7, 5.0, 99, (a, b) => F64(lengths[a * 7 + b] % 8)))
   ends: List<List<Size>> = graph.edges.map(edge => [edge.a, edge.b])
   var complex = Complex.new(graph), triangles = List<List<Size>>()
   var visited = Set<List<Size>>(), redundant = 0

@@ -25,72 +25,6 @@ pub type Graph { pub readonly edges: List<Edge>, pub readonly links: List<List<L
     }
   }
 
-// The distance function returned NaN or a negative number for the items at these two positions.
-pub data BadDistance { first: Size, second: Size, distance: F64 }
-
-BadDistance is Shown {
-  fn text(self) -> Text {
-    "the distance between items {@first} and {@second} is {@distance}, but has to be 0 or more"
-  }
-}
-
-// Measures each pair once, and returns the edges of up to max_scale, shortest first. If there are
-// more than max_edges, it returns that many of the shortest, and never holds much over twice as
-// many.
-pub fn measure<E>(
-  item_count: Size,
-  max_scale: Scale,
-  max_edges: Size,
-  distance: fn(Size, Size) -> F64 fails E,
-) -> List<Edge> fails E | BadDistance {
-  claim if succeeds { is_by_length(result) }
-  claim if succeeds {
-    every edge in result {
-      edge.a < edge.b < item_count
-        and edge.length <= max_scale
-        and distance(edge.a, edge.b) returns length
-        and length == edge.length
-    }
-  }
-
-  var edges = List<Edge>()
-  var cutoff: F64 = min(max_scale, F64.max_value())  // An infinite distance is always too far.
-  for a in 0..item_count {
-    invariant every edge in edges {
-      edge.a < edge.b < item_count
-        and edge.length <= max_scale
-        and distance(edge.a, edge.b) returns known
-        and known == edge.length
-    }
-
-    invariant cutoff <= max_scale
-
-    for b in a + 1..item_count {
-      length = distance(a, b)
-      if length > cutoff { continue }
-      if not length >= 0.0 { fail BadDistance { first: a, second: b, distance: length } }
-      edges.push(Edge { a, b, length: length.abs() })  // This turns -0 into 0.
-      if edges.size > 2 * max_edges {
-        keep_shortest(edit edges, max_edges)
-        if edges.last() is some(longest) { cutoff = longest.length }
-      }
-    }
-  }
-
-  keep_shortest(edit edges, max_edges)
-  edges
-}
-
-fn keep_shortest(edit edges: List<Edge>, count: Size) {
-  claim is_by_length(edges)
-  claim every edge in edges {
-    any kept in old edges { identical(edge, kept) }
-  }
-
-  edges.sort_by(edge => edge.length)
-  edges.truncate(count)
-}
-
 pub fn Graph.new(item_count: Size, take edges: List<Edge>) -> Graph {
   proved require is_by_length(edges)
 
@@ -129,6 +63,18 @@ pub spec fn is_by_length(edges: [Edge]) -> Bool {
   every j in 0..edges.size {
     every i in 0..j { edges[i].length <= edges[j].length }
   }
+}
+
+// Each edge joins two different items, with the earlier first, and no two join the same pair.
+pub spec fn is_simple(edges: [Edge], item_count: Int) -> Bool {
+  (every edge in edges { edge.a < edge.b < item_count }) and has_no_repeats(edges)
+}
+
+pub spec fn has_no_repeats(edges: [Edge]) -> Bool { edges.all_distinct(edge => (edge.a, edge.b)) }
+
+// An infinite distance is too far at any scale.
+pub spec fn is_near(length: F64, scale: F64) -> Bool {
+  length <= scale and length <= F64.max_value()
 }
 
 pub spec fn Graph.is_within(self, scale: F64) -> Bool {
