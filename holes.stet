@@ -109,19 +109,23 @@ pub fn find<Item: Any, E>(
     }
   }
 
-  // Each loop's cycle is closed, and each of its steps joins two items that are no further apart
-  // than the loop's birth.
+  // Each loop's cycle is closed, and passes once through each of three items or more. Its first
+  // step is as long as the loop's birth, and no step is longer.
   claim if succeeds {
     every feature in result.features {
       if feature.kind == :loop {
-        feature.cycle.size >= 3
+        feature.cycle.size >= 4
           and feature.cycle.first() == feature.cycle.last()
+          and (every j in 1..feature.cycle.size {
+            every i in 1..j { feature.cycle[i] != feature.cycle[j] }
+          })
           and every i in 1..feature.cycle.size {
             a = min(feature.cycle[i - 1], feature.cycle[i])
             b = max(feature.cycle[i - 1], feature.cycle[i])
             a < b < items.size
               and distance(items[a], items[b]) returns length
               and length <= feature.birth
+              and (i > 1 or length == feature.birth)
           }
       }
     }

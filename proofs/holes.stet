@@ -9,7 +9,9 @@ spec fn describes(feature: Feature, bar: Bar) -> Bool {
 }
 
 spec fn has_its_cycle(feature: Feature, nearby: Graph) -> Bool {
-  feature.kind != :loop or cycles.is_cycle(feature.cycle, nearby.edges, feature.birth)
+  feature.kind != :loop or any number, edge in nearby.edges {
+    edge.length == feature.birth and cycles.is_cycle(feature.cycle, nearby.edges, number)
+  }
 }
 
 spec fn Feature.weight(self, scale: F64) -> Int {

@@ -12,7 +12,7 @@ data Visit { item: Size, from: Size? }
 // Returns the items of the shortest cycle that this edge closes, with the first repeated at the
 // end. The edge has to be one that started a loop.
 pub fn closed_by(graph: Graph, edge: Size) -> List<Size> {
-  claim is_cycle(result, graph.edges, graph.edges[edge].length)
+  claim is_cycle(result, graph.edges, edge)
 
   Edge { a, b, .. } = graph.edges[edge]
   [a, b] + trace_back(search(graph, a, b, edge))
@@ -22,15 +22,21 @@ pub fn closed_by(graph: Graph, edge: Size) -> List<Size> {
 // Stopping a step short saves the widest round of the search.
 fn search(graph: Graph, start: Size, goal: Size, before: Size) -> List<Visit> {
   require before < graph.edges.size
+  proved require start != goal and not are_joined(graph.edges, before, goal, start)
 
-  spec scale = graph.edges[before].length
-  claim is_tree(result, start, graph.edges, scale)
-  claim result.last() is some(visit) and are_joined(graph.edges, goal, visit.item, scale)
+  claim is_tree(result, start, graph.edges, before)
+  claim every visit in result { visit.item != goal }
+  claim result.last() is some(visit) and are_joined(graph.edges, before, goal, visit.item)
 
   beside_goal = Set.of(graph.links_before(goal, before).map(link => link.item))
   var visits: List<Visit> = [Visit { item: start, from: none }], seen = Set.of([start]), at = 0
   while at < visits.size {
-    invariant is_tree(visits, start, graph.edges, scale)
+    invariant is_tree(visits, start, graph.edges, before)
+    invariant every visit in visits {
+      seen.has(visit.item)
+        and visit.item != goal
+        and not are_joined(graph.edges, before, goal, visit.item)
+    }
 
     item = visits[at].item
     for link in graph.links_before(item, before) {
@@ -47,6 +53,17 @@ fn search(graph: Graph, start: Size, goal: Size, before: Size) -> List<Visit> {
 
 // Returns the items on the way from the last visit back to the first.
 fn trace_back(visits: [Visit]) -> List<Size> {
+  proved require every at, visit in visits {
+    if visit.from is some(from) { from < at }
+  }
+
+  proved require visits.all_distinct(visit => visit.item)
+
+  claim result.all_distinct(item => item)
+  claim every item in result {
+    any visit in visits { visit.item == item }
+  }
+
   claim result.size > 0
     and any visit in visits { visit.from is none and visit.item == result[result.size - 1] }
   claim result[0] == visits[visits.size - 1].item
@@ -56,6 +73,9 @@ fn trace_back(visits: [Visit]) -> List<Size> {
   var path: List<Size> = [visits[at].item]
   while visits[at].from is some(earlier) {
     invariant 0 <= at < visits.size and path.size > 0 and path[path.size - 1] == visits[at].item
+    invariant every item in path {
+      any later in at..visits.size { visits[later].item == item }
+    }
 
     at = earlier
     path.push(visits[at].item)
@@ -66,18 +86,24 @@ fn trace_back(visits: [Visit]) -> List<Size> {
 
 // The claims above are written in these terms.
 
-// It ends where it starts, and each step is along an edge that's present at this scale.
-pub spec fn is_cycle(items: [Size], edges: [Edge], scale: F64) -> Bool {
-  items.size >= 3
+// It takes this edge, and then comes back by older ones, through other items that it visits once.
+pub spec fn is_cycle(items: [Size], edges: [Edge], edge: Int) -> Bool {
+  items.size >= 4
+    and 0 <= edge < edges.size
+    and edges[edge].joins(items[0], items[1])
     and items[0] == items[items.size - 1]
-    and every i in 1..items.size { are_joined(edges, items[i - 1], items[i], scale) }
+    and (every i in 2..items.size { are_joined(edges, edge, items[i - 1], items[i]) })
+    and every j in 1..items.size {
+      every i in 1..j { items[i] != items[j] }
+    }
 }
 
-// Every visit is to the root, or came along an edge from an earlier one.
-spec fn is_tree(visits: [Visit], root: Size, edges: [Edge], scale: F64) -> Bool {
-  every at, visit in visits {
+// No item is visited twice. Every visit is to the root, or came from an earlier one along one of
+// the first `count` edges.
+spec fn is_tree(visits: [Visit], root: Size, edges: [Edge], count: Int) -> Bool {
+  visits.all_distinct(visit => visit.item) and every at, visit in visits {
     if visit.from is some(from) {
-      from < at and are_joined(edges, visits[from].item, visit.item, scale)
+      from < at and are_joined(edges, count, visits[from].item, visit.item)
     } else {
       visit.item == root
     }

@@ -13,7 +13,7 @@ pub data Link { item: Size, edge: Size }
 
 // Each item's links are in the order of their edges.
 pub type Graph { pub readonly edges: List<Edge>, pub readonly links: List<List<Link>> }
-  claim is_by_length(@edges)
+  claim is_by_length(@edges) and is_simple(@edges, @links.size)
   claim every item, links in @links {
     every link in links {
       link.edge < @edges.size and @edges[link.edge].joins(item, link.item)
@@ -21,14 +21,18 @@ pub type Graph { pub readonly edges: List<Edge>, pub readonly links: List<List<L
   }
   claim every links in @links {
     every j in 0..links.size {
-      every i in 0..j { links[i].edge <= links[j].edge }
+      every i in 0..j { links[i].edge < links[j].edge }
     }
+  }
+  // Each edge can be seen from both of its ends.
+  claim every number, edge in @edges {
+    is_listed(@links, edge.a, number) and is_listed(@links, edge.b, number)
   }
 
 pub fn Graph.new(item_count: Size, take edges: List<Edge>) -> Graph {
-  proved require is_by_length(edges)
+  proved require is_by_length(edges) and is_simple(edges, item_count)
 
-  claim identical(result.edges, old edges)
+  claim identical(result.edges, old edges) and result.links.size == item_count
 
   var links = List.filled(item_count, List<Link>())
   for number, edge in edges {
@@ -36,6 +40,10 @@ pub fn Graph.new(item_count: Size, take edges: List<Edge>) -> Graph {
       every link in row {
         link.edge < number and edges[link.edge].joins(item, link.item)
       }
+    }
+
+    invariant every earlier in 0..number {
+      is_listed(links, edges[earlier].a, earlier) and is_listed(links, edges[earlier].b, earlier)
     }
 
     links[edge.a].push(Link { item: edge.b, edge: number })
@@ -52,7 +60,12 @@ pub fn Graph.links_before(self, item: Size, edge: Size) -> [Link] {
   require edge < @edges.size
 
   claim every link in @links[item] { result.has(link) == (link.edge < edge) }
-  claim every link in result { are_joined(@edges, item, link.item, @edges[edge].length) }
+  claim every link in result { are_joined(@edges, edge, item, link.item) }
+  claim every other: Size {
+    if are_joined(@edges, edge, item, other) {
+      any link in result { link.item == other }
+    }
+  }
 
   @links[item][..@links[item].partition_point(link => link.edge < edge)]
 }
@@ -85,6 +98,11 @@ pub spec fn Edge.joins(self, one: Int, other: Int) -> Bool {
   (@a == one and @b == other) or (@a == other and @b == one)
 }
 
-pub spec fn are_joined(edges: [Edge], one: Int, other: Int, scale: F64) -> Bool {
-  any edge in edges { edge.joins(one, other) and edge.length <= scale }
+// One of the first `count` edges joins these two items.
+pub spec fn are_joined(edges: [Edge], count: Int, one: Int, other: Int) -> Bool {
+  any number, edge in edges { number < count and edge.joins(one, other) }
+}
+
+spec fn is_listed(links: [List<Link>], item: Int, edge: Int) -> Bool {
+  0 <= item < links.size and any link in links[item] { link.edge == edge }
 }
