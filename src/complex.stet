@@ -4,18 +4,25 @@
 // the simplices in that order, with no need to sort them, or to keep the tetrahedra. Each simplex
 // is given as its boundary: the numbers of its faces. Triangles are numbered as they're built.
 
-import ./graph { Edge, Graph }
+part proofs/complex
+
+import ./cliques
+import ./graph { Edge, Graph, are_joined, degree_grows, edge_completes, lists_neighbors }
 
 // A triangle on the newest edge: its third corner, and the edges from there to the ends a and b.
 // `partners` has a bit for each earlier triangle, of the fan's first 64, that it makes a
 // tetrahedron with.
-data Triangle { apex: Size, to_a: Size, to_b: Size, partners: u64 = 0 }
+pub data Triangle { apex: Size, to_a: Size, to_b: Size, partners: u64 = 0 }
+
+// The tetrahedra on the newest edge. Those that are known to end no feature are only counted.
+pub data Tetrahedra { boundaries: List<[Size; 4]> = [], redundant: Size = 0 }
 
 pub type Complex {
-  // How many of each item's links have been added.
+  // How many of the graph's edges, and of each item's links, have been added.
+  pub readonly edge_count: Size = 0,
   degrees: List<Size>,
   // The triangles that came with the newest edge.
-  fan: List<Triangle> = [],
+  pub readonly fan: List<Triangle> = [],
   // These two index the triangles, which only tetrahedra need. One has the number of each fan's
   // first triangle, and the other has every triangle's `to_a`, which rises within a fan.
   first_triangle: List<Size> = [],
@@ -25,57 +32,116 @@ pub type Complex {
 }
 
 pub fn Complex.new(graph: Graph) -> Complex {
+  claim result.edge_count == 0 and result.is_part_of(graph)
+
   count = graph.item_count()
   Complex { degrees: List.filled(count, 0), marks: List.filled(count, none) }
 }
 
-// Adds the graph's next edge, and visits each triangle that it completes.
-pub fn Complex.add_edge(edit self, graph: Graph, edge: Size, visit: fn([Size; 3])) {
-  Edge { a, b, .. } = graph.edges[edge]
+// Adds the graph's next edge, and leaves the triangles that it completes in `fan`.
+pub fn Complex.add_edge(edit self, graph: Graph) {
+  proved require @is_part_of(graph)
+
+  claim @edge_count == old @edge_count + 1 and @is_part_of(graph) and @has_fan_of(graph)
+  claim @fan.size == graph.simplices(2, @edge_count) - graph.simplices(2, @edge_count - 1)
+
+  Edge { a, b, .. } = graph.edges[@edge_count]
   @fan.clear()
 
+  from_a = graph.links[a][..@degrees[a]]
   from_b = graph.links[b][..@degrees[b]]
-  for link in from_b { @marks[link.item] = link.edge }
-  for link in graph.links[a][..@degrees[a]] {
-    to_b = @marks[link.item] else continue
-    @fan.push(Triangle { apex: link.item, to_a: link.edge, to_b })
-    visit([edge, link.edge, to_b])
+  proof lists_neighbors(graph, a, @edge_count, @degrees[a])
+  proof lists_neighbors(graph, b, @edge_count, @degrees[b])
+  for at, link in from_b {
+    invariant every item, mark in @marks {
+      (mark is not none) == any i in 0..at { from_b[i].item == item }
+    }
+
+    @marks[link.item] = link.edge
   }
 
-  for link in from_b { @marks[link.item] = none }
+  for at, link in from_a {
+    invariant @fan.all_distinct(triangle => triangle.apex)
+    invariant every triangle in @fan {
+      triangle.apex < @marks.size
+        and @marks[triangle.apex] is not none
+        and any i in 0..at { from_a[i].item == triangle.apex }
+    }
+
+    invariant every i in 0..at {
+      @marks[from_a[i].item] is none or any triangle in @fan { triangle.apex == from_a[i].item }
+    }
+
+    to_b = @marks[link.item] else continue
+    @fan.push(Triangle { apex: link.item, to_a: link.edge, to_b })
+  }
+
+  prove graph.are_apexes(@edge_count, apexes(@fan))
+  proof edge_completes(graph, @edge_count + 1, apexes(@fan), 2)
+
+  for at, link in from_b {
+    invariant every item, mark in @marks {
+      mark is none or any i in at..from_b.size { from_b[i].item == item }
+    }
+
+    @marks[link.item] = none
+  }
+
+  proof degree_grows(graph, a, @edge_count, @degrees[a])
+  proof degree_grows(graph, b, @edge_count, @degrees[b])
   @degrees[a] += 1
   @degrees[b] += 1
+  @edge_count += 1
 }
 
 // Builds the tetrahedra that the newest edge completes. There's one wherever the apexes of two of
 // its triangles are joined. This has to be called after every edge, or else after none.
 //
 // Nearly all are the last to be built of the five tetrahedra on some five items. The boundary of
-// such a one is the sum of the other four, so it can't end a feature. This returns how many of
-// those there were, and visits only the rest.
-pub fn Complex.add_tetrahedra(edit self, graph: Graph, visit: fn([Size; 4])) -> Size {
+// such a one is the sum of the other four, so it's redundant: it can't end a feature.
+pub fn Complex.add_tetrahedra(edit self, graph: Graph) -> Tetrahedra {
+  proved require @is_part_of(graph) and @has_fan_of(graph)
+
+  claim @edge_count == old @edge_count and @is_part_of(graph)
+  claim result.boundaries.size + result.redundant
+    == graph.simplices(3, @edge_count) - graph.simplices(3, @edge_count - 1)
+
+  spec corners = apexes(@fan)
+  spec edge_count = @edge_count
   first = @sides.size
   @first_triangle.push(first)
 
-  var redundant = 0, joins = List<(Size, Size)>()
+  var boundaries = List<[Size; 4]>(), redundant: Size = 0, joins = List<(Size, Size)>()
   for i in 0..@fan.size {
+    invariant @fan.size == corners.size
+      and every k, triangle in @fan { triangle.apex == corners[k] }
+    invariant @marks.size == graph.links.size and are_marked(@marks, corners[..i])
+    invariant boundaries.size + redundant == graph.cliques_among(2, corners[..i], edge_count)
+
     Triangle { apex, to_a, to_b, .. } = @fan[i]
+    links = graph.links[apex][..@degrees[apex]]
     var partners: u64 = 0
     joins.clear()
-    for link in graph.links[apex][..@degrees[apex]] {
+    for at, link in links {
+      invariant joins.size == links[..at].count(seen => is_marked(@marks, seen.item))
+
       j = @marks[link.item] else continue
       joins.push((j, link.edge))
       if j < 64 { partners |= u64(1) << j }
     }
 
-    for (j, edge) in joins {
+    proof joins_are_counted(graph, edge_count, @degrees[apex], @marks, corners, i)
+    spec so_far = boundaries.size + redundant
+    for at, (j, edge) in joins {
+      invariant boundaries.size + redundant == so_far + at
+
       // The apex of a partner that they share is the fifth item.
       if (partners & @fan[j].partners) != 0 {
         redundant += 1
       } else {
         at_a = @find_triangle(graph, [edge, to_a, @fan[j].to_a])
         at_b = @find_triangle(graph, [edge, to_b, @fan[j].to_b])
-        visit([first + i, first + j, at_a, at_b])
+        boundaries.push([first + i, first + j, at_a, at_b])
       }
     }
 
@@ -84,8 +150,20 @@ pub fn Complex.add_tetrahedra(edit self, graph: Graph, visit: fn([Size; 4])) -> 
     @sides.push(to_a)
   }
 
-  for triangle in @fan { @marks[triangle.apex] = none }
-  redundant
+  prove corners[..@fan.size] == corners
+  proof edge_completes(graph, edge_count, corners, 3)
+  prove boundaries.size + redundant == graph.cliques_among(2, corners, edge_count)
+  prove boundaries.size + redundant
+    == graph.simplices(3, edge_count) - graph.simplices(3, edge_count - 1)
+  for at, triangle in @fan {
+    invariant every item, mark in @marks {
+      mark is none or any i in at..corners.size { corners[i] == item }
+    }
+
+    @marks[triangle.apex] = none
+  }
+
+  Tetrahedra { boundaries, redundant }
 }
 
 // Returns the number of the triangle that has these edges.
@@ -97,4 +175,28 @@ fn Complex.find_triangle(self, graph: Graph, edges: [Size; 3]) -> Size {
 
   from = @first_triangle[last]
   from + @sides[from..@first_triangle[last + 1]].partition_point(side => side < to_a)
+}
+
+// The claims above are written in these terms.
+
+// It has the graph's first `edge_count` edges, and its scratch space is clean.
+pub spec fn Complex.is_part_of(self, graph: Graph) -> Bool {
+  @degrees.size == graph.links.size
+    and @marks.size == graph.links.size
+    and (every mark in @marks { mark is none })
+    and every item, degree in @degrees { graph.has_degree(item, @edge_count, degree) }
+}
+
+pub spec fn Complex.has_fan_of(self, graph: Graph) -> Bool {
+  graph.are_apexes(@edge_count - 1, apexes(@fan))
+}
+
+spec fn apexes(fan: [Triangle]) -> [Int] { fan.map(triangle => Int(triangle.apex)) }
+
+spec fn is_marked(marks: [Size?], item: Int) -> Bool {
+  0 <= item < marks.size and marks[item] is not none
+}
+
+spec fn are_marked(marks: [Size?], items: [Int]) -> Bool {
+  every item, mark in marks { (mark is not none) == items.has(item) }
 }

@@ -1,4 +1,3 @@
-import ./graph
 import ./pairs
 
 // The corners of a simplex, in order, given the corners of everything that could be a face of it.
@@ -13,16 +12,17 @@ test "every triangle and tetrahedron is built once, with its last edge" (lengths
   var complex = Complex.new(graph), triangles = List<List<Size>>()
   var visited = Set<List<Size>>(), redundant = 0
   for edge in 0..ends.size {
-    complex.add_edge(graph, edge, faces => triangles.push(corners_of(faces, ends)))
-    expect triangles.sorted() == cliques(3, ends[..edge + 1])
+    complex.add_edge(graph)
+    for new in complex.fan { triangles.push(corners_of([edge, new.to_a, new.to_b], ends)) }
+    expect triangles.sorted() == all_joined(3, ends[..edge + 1])
 
-    redundant += complex.add_tetrahedra(graph, faces => {
-      expect visited.add(corners_of(faces, triangles))
-    })
+    added = complex.add_tetrahedra(graph)
+    redundant += added.redundant
+    for faces in added.boundaries { expect visited.add(corners_of(faces, triangles)) }
 
-    tetrahedra = cliques(4, ends[..edge + 1])
+    tetrahedra = all_joined(4, ends[..edge + 1])
     expect visited.size + redundant == tetrahedra.size
-    expect with_fifths(visited, cliques(5, ends[..edge + 1])) == Set.of(tetrahedra)
+    expect with_fifths(visited, all_joined(5, ends[..edge + 1])) == Set.of(tetrahedra)
   }
 }
 
@@ -40,10 +40,10 @@ fn with_fifths(take tetrahedra: Set<List<Size>>, fives: [List<Size>]) -> Set<Lis
 }
 
 // Every set of this many of the seven items in which all pairs are joined, in sorted order.
-fn cliques(size: Size, pairs: [List<Size>]) -> List<List<Size>> {
+fn all_joined(size: Size, pairs: [List<Size>]) -> List<List<Size>> {
   if size == 2 { return pairs.sorted() }
   var found = List<List<Size>>()
-  for smaller in cliques(size - 1, pairs) {
+  for smaller in all_joined(size - 1, pairs) {
     for item in 0..7 {
       if smaller.all(other => pairs.has([other, item])) { found.push(smaller + [item]) }
     }

@@ -1,6 +1,10 @@
 // The pairs of items that are near enough to join, in order of distance. Items are numbered by
 // their place in the caller's list, and edges by their place in that order.
 
+part proofs/graph
+
+import ./cliques
+
 // A distance between items. It may be infinite, and is never NaN.
 pub type Scale = F64 where it >= 0.0
 
@@ -105,4 +109,34 @@ pub spec fn are_joined(edges: [Edge], count: Int, one: Int, other: Int) -> Bool 
 
 spec fn is_listed(links: [List<Link>], item: Int, edge: Int) -> Bool {
   0 <= item < links.size and any link in links[item] { link.edge == edge }
+}
+
+// How many simplices of one dimension the first `count` edges make.
+pub spec fn Graph.simplices(self, dimension: Int, count: Int) -> Int {
+  opaque
+
+  @cliques_among(dimension + 1, range_list(0, @links.size), count)
+}
+
+pub spec fn Graph.cliques_among(self, size: Int, items: [Int], count: Int) -> Int {
+  cliques.count(size, items, (a, b) => are_joined(@edges, count, a, b))
+}
+
+// The first `degree` of an item's links are those that it has from the first `count` edges.
+pub spec fn Graph.has_degree(self, item: Int, count: Int, degree: Int) -> Bool {
+  0 <= item < @links.size
+    and 0 <= degree <= @links[item].size
+    and every at, link in @links[item] { (at < degree) == (link.edge < count) }
+}
+
+// These are the items that were joined to both ends of an edge before it was added.
+pub spec fn Graph.are_apexes(self, edge: Int, items: [Int]) -> Bool {
+  0 <= edge < @edges.size
+    and cliques.is_set(items)
+    and (every item in items { 0 <= item < @links.size })
+    and every item in 0..@links.size {
+      items.has(item)
+        == (are_joined(@edges, edge, item, @edges[edge].a)
+          and are_joined(@edges, edge, item, @edges[edge].b))
+    }
 }

@@ -53,27 +53,30 @@ pub fn run(graph: Graph, max_dimension: MaxDimension, max_simplices: Size) -> Hi
   for number, edge in graph.edges {
     invariant sweep.ledger.max_dimension == max_dimension
     invariant sweep.has_added(graph.edges, number)
+    invariant complex.is_part_of(graph)
     invariant sweep.ledger.now.scale
       == if number == 0 { 0.0 } else { graph.edges[number - 1].length }
 
     sweep.ledger.advance(edge.length)
     sweep.add_simplex([edge.a, edge.b])
     if max_dimension >= 2 {
-      complex.add_edge(graph, number, faces => {
+      complex.add_edge(graph)
+      for triangle in complex.fan {
         invariant sweep.has_added(graph.edges, number + 1) and sweep.ledger.now.scale == edge.length
 
-        sweep.add_simplex(faces)
-      })
+        sweep.add_simplex([number, triangle.to_a, triangle.to_b])
+      }
     }
 
     if max_dimension == 3 {
-      redundant = complex.add_tetrahedra(graph, faces => {
+      tetrahedra = complex.add_tetrahedra(graph)
+      for faces in tetrahedra.boundaries {
         invariant sweep.has_added(graph.edges, number + 1) and sweep.ledger.now.scale == edge.length
 
         sweep.add_simplex(faces)
-      })
+      }
 
-      sweep.ledger.add_leftovers(redundant)
+      sweep.ledger.add_leftovers(tetrahedra.redundant)
     }
 
     if sweep.ledger.simplex_count > max_simplices {

@@ -1,0 +1,35 @@
+// Why the tetrahedra that are found on an edge are as many as it completes.
+
+part of complex
+
+// With the earlier apexes marked, an apex's links to marked items are its joins to those apexes.
+proof fn joins_are_counted(
+  graph: Graph,
+  edge_count: Int,
+  degree: Int,
+  marks: [Size?],
+  corners: [Int],
+  i: Int,
+) {
+  require 0 <= i < corners.size,
+    cliques.is_set(corners),
+    every item in corners { 0 <= item < marks.size }
+  require graph.has_degree(corners[i], edge_count, degree)
+  require marks.size == graph.links.size, are_marked(marks, corners[..i])
+
+  claim graph.cliques_among(2, corners[..i + 1], edge_count)
+    == graph.cliques_among(2, corners[..i], edge_count)
+      + graph.links[corners[i]][..degree].count(link => is_marked(marks, link.item))
+
+  lists_neighbors(graph, corners[i], edge_count, degree)
+  marked = graph.links[corners[i]][..degree].filter(link => is_marked(marks, link.item))
+  found = marked.map(link => Int(link.item))
+  joined =
+    cliques.beside(corners[i], corners[..i], (a, b) => are_joined(graph.edges, edge_count, a, b))
+  prove corners[..i + 1][..i] == corners[..i]
+  prove cliques.is_set(found) and cliques.is_set(joined)
+  prove every item in found { joined.has(item) }
+  prove every item in joined { found.has(item) }
+  pigeonhole(found, item => item, joined)
+  pigeonhole(joined, item => item, found)
+}
