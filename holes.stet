@@ -8,7 +8,7 @@ part proofs/holes
 
 import ./src/cycles
 import ./src/graph { Graph }
-import ./src/ledger { Bar, Step }
+import ./src/ledger { Bar, Step, built_by }
 import ./src/pairs
 import ./src/sweep
 
@@ -255,10 +255,6 @@ spec fn counts_agree(features: [Feature], steps: [Step], max_dimension: Int, sca
 
 spec fn alive_at(features: [Feature], kind: Kind, scale: F64) -> Int {
   features.count(feature => feature.kind == kind and feature.is_alive_at(scale))
-}
-
-spec fn built_by(steps: [Step], dimension: Dimension, scale: F64) -> Int {
-  steps.sum(step => if step.scale <= scale { step.simplices[dimension] } else { 0 })
 }
 
 spec fn leftovers_by(steps: [Step], scale: F64) -> Int {

@@ -142,6 +142,23 @@ pub proof fn agree(
   grows(size, same_items, same_joined, items, joined)
 }
 
+pub proof fn none_without_edges(size: Int, items: [Int], joined: fn(Int, Int) -> Bool) {
+  require size >= 2,
+    every a in items {
+      every b in items { not joined(a, b) }
+    }
+
+  decreases items.size
+
+  claim count(size, items, joined) == 0
+
+  if items.last() is some(last) {
+    others = items[..items.size - 1]
+    none_without_edges(size, others, joined)
+    prove beside(last, others, joined).size == 0
+  }
+}
+
 // A new edge makes a simplex with each smaller one among the items that both its ends are joined
 // to.
 pub proof fn one_more_edge(

@@ -118,6 +118,24 @@ pub spec fn Graph.simplices(self, dimension: Int, count: Int) -> Int {
   @cliques_among(dimension + 1, range_list(0, @links.size), count)
 }
 
+// The same, for all the dimensions up to one.
+pub spec fn Graph.size_up_to(self, max_dimension: Int, count: Int) -> Int {
+  @simplices(0, count)
+    + @simplices(1, count)
+    + (if max_dimension >= 2 { @simplices(2, count) } else { 0 })
+    + if max_dimension >= 3 { @simplices(3, count) } else { 0 }
+}
+
+// How many edges are present at a scale. They're the first ones.
+pub spec fn Graph.edges_at(self, scale: F64) -> Int {
+  opaque
+
+  claim 0 <= result <= @edges.size
+  claim every number, edge in @edges { (number < result) == (edge.length <= scale) }
+
+  @edges.find_where(edge => not edge.length <= scale) else @edges.size
+}
+
 pub spec fn Graph.cliques_among(self, size: Int, items: [Int], count: Int) -> Int {
   cliques.count(size, items, (a, b) => are_joined(@edges, count, a, b))
 }

@@ -54,6 +54,13 @@ pub fn Ledger.new(max_dimension: MaxDimension) -> Ledger {
 pub fn Ledger.advance(edit self, scale: Scale) {
   require scale >= @now.scale
 
+  claim @now.scale == scale and @simplex_count == old @simplex_count
+  claim every dimension: Dimension {
+    every at: F64 {
+      @built_by(dimension, at) == (old self).built_by(dimension, at)
+    }
+  }
+
   if scale > @now.scale { @earlier.push(replace(edit @now, Step { scale })) }
 }
 
@@ -87,6 +94,12 @@ pub fn Ledger.add_leftovers(edit self, count: Size) {
 pub fn Ledger.finish(take self) -> History {
   claim result.is_balanced(old @max_dimension)
   claim every bar in result.bars { bar.is_within(old @now.scale) }
+  claim every dimension: Dimension {
+    every scale: F64 {
+      built_by(result.steps, dimension, scale) == (old self).built_by(dimension, scale)
+    }
+  }
+
   claim every edges: List<Edge> {
     if (old self).has_dates_from(edges) {
       every bar in result.bars { is_dated(bar.origin, bar.birth, edges) }
@@ -138,4 +151,33 @@ pub spec fn is_dated(origin: Simplex, birth: F64, edges: [Edge]) -> Bool {
 pub spec fn Ledger.has_dates_from(self, edges: [Edge]) -> Bool {
   (every origin, birth in @births { is_dated(origin, birth, edges) })
     and every bar in @ended { is_dated(bar.origin, bar.birth, edges) }
+}
+
+// How many simplices of one dimension were built at this scale or below.
+pub spec fn built_by(steps: [Step], dimension: Dimension, scale: F64) -> Int {
+  steps.sum(step => if step.scale <= scale { step.simplices[dimension] } else { 0 })
+}
+
+pub spec fn Ledger.built_by(self, dimension: Dimension, scale: F64) -> Int {
+  built_by(@earlier, dimension, scale)
+    + if @now.scale <= scale { @now.simplices[dimension] } else { 0 }
+}
+
+// Since `before`, it has counted just this many of each simplex, all at the same scale.
+pub spec fn Ledger.has_counted(
+  self,
+  before: Ledger,
+  items: Int,
+  edges: Int,
+  triangles: Int,
+  tetrahedra: Int,
+) -> Bool {
+  @max_dimension == before.max_dimension
+    and identical(@earlier, before.earlier)
+    and identical(@now.scale, before.now.scale)
+    and @simplex_count == before.simplex_count + items + edges + triangles + tetrahedra
+    and @now.simplices[0] == before.now.simplices[0] + items
+    and @now.simplices[1] == before.now.simplices[1] + edges
+    and @now.simplices[2] == before.now.simplices[2] + triangles
+    and @now.simplices[3] == before.now.simplices[3] + tetrahedra
 }

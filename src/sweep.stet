@@ -1,8 +1,8 @@
 // Grows the scale from 0, and reduces each simplex's column as soon as the simplex is built.
 
 import ./complex { Complex }
-import ./graph { Edge, Graph, Scale }
-import ./ledger { Dimension, History, Ledger, MaxDimension, Simplex, is_dated }
+import ./graph { Edge, Graph, Scale, items_and_edges, starts_empty }
+import ./ledger { Dimension, History, Ledger, MaxDimension, Simplex, built_by, is_dated }
 import ./matrix { Matrix }
 
 // `scale` is the least at which there are more than `max_simplices`.
@@ -38,53 +38,102 @@ pub fn run(graph: Graph, max_dimension: MaxDimension, max_simplices: Size) -> Hi
     }
   }
 
+  // The counts are the graph's own.
+  claim if succeeds {
+    every dimension: Dimension {
+      every scale: Scale {
+        built_by(result.steps, dimension, scale)
+          == expected(graph, max_dimension, dimension, graph.edges_at(scale))
+      }
+    }
+  }
+
+  // It fails at the first edge that goes over the size limit, if there is one.
+  claim if succeeds { fits(graph, max_dimension, max_simplices, graph.edges.size) }
+  claim if fails TooLarge(e) {
+    e.max_simplices == max_simplices and any number, edge in graph.edges {
+      e.scale == edge.length
+        and fits(graph, max_dimension, max_simplices, number)
+        and graph.size_up_to(max_dimension, number + 1) > max_simplices
+    }
+  }
+
   var complex = Complex.new(graph)
   var sweep = Sweep {
     ledger: Ledger.new(max_dimension),
     matrices: List.filled(max_dimension, Matrix.new()),
   }
 
-  for _ in 0..graph.item_count() {
-    invariant sweep.has_added(graph.edges, 0) and sweep.ledger.now.scale == 0.0
+  spec empty = sweep.ledger
+  for item in 0..graph.item_count() {
+    invariant sweep.has_added(graph.edges, 0) and sweep.ledger.has_counted(empty, item, 0, 0, 0)
 
     sweep.start_feature(0)
+  }
+
+  proof {
+    items_and_edges(graph, 0)
+    starts_empty(graph, 2)
+    starts_empty(graph, 3)
   }
 
   for number, edge in graph.edges {
     invariant sweep.ledger.max_dimension == max_dimension
     invariant sweep.has_added(graph.edges, number)
-    invariant complex.is_part_of(graph)
+    invariant complex.is_part_of(graph) and (max_dimension < 2 or complex.edge_count == number)
     invariant sweep.ledger.now.scale
       == if number == 0 { 0.0 } else { graph.edges[number - 1].length }
+    invariant has_counts_of(sweep.ledger, graph, number)
+    invariant fits(graph, max_dimension, max_simplices, number)
 
     sweep.ledger.advance(edge.length)
-    sweep.add_simplex([edge.a, edge.b])
-    if max_dimension >= 2 {
-      complex.add_edge(graph)
-      for triangle in complex.fan {
-        invariant sweep.has_added(graph.edges, number + 1) and sweep.ledger.now.scale == edge.length
-
-        sweep.add_simplex([number, triangle.to_a, triangle.to_b])
-      }
-    }
-
-    if max_dimension == 3 {
-      tetrahedra = complex.add_tetrahedra(graph)
-      for faces in tetrahedra.boundaries {
-        invariant sweep.has_added(graph.edges, number + 1) and sweep.ledger.now.scale == edge.length
-
-        sweep.add_simplex(faces)
-      }
-
-      sweep.ledger.add_leftovers(tetrahedra.redundant)
-    }
-
+    sweep.add_edge(edit complex, graph, number)
     if sweep.ledger.simplex_count > max_simplices {
       fail TooLarge { max_simplices, scale: edge.length }
     }
   }
 
   sweep.ledger.finish()
+}
+
+// Adds an edge, and the triangles and tetrahedra that it completes.
+fn Sweep.add_edge(edit self, edit complex: Complex, graph: Graph, number: Size) {
+  spec before = old @ledger
+  proved require number < graph.edges.size and @ledger.now.scale == graph.edges[number].length
+  proved require @has_added(graph.edges, number) and has_counts_of(@ledger, graph, number)
+  proved require complex.is_part_of(graph)
+    and (@ledger.max_dimension < 2 or complex.edge_count == number)
+
+  claim @ledger.max_dimension == before.max_dimension and @ledger.now.scale == before.now.scale
+  claim @has_added(graph.edges, number + 1) and has_counts_of(@ledger, graph, number + 1)
+  claim complex.is_part_of(graph)
+    and (@ledger.max_dimension < 2 or complex.edge_count == number + 1)
+
+  Edge { a, b, .. } = graph.edges[number]
+  @add_simplex([a, b])
+  if @ledger.max_dimension >= 2 {
+    complex.add_edge(graph)
+    for at, triangle in complex.fan {
+      invariant @has_added(graph.edges, number + 1) and @ledger.has_counted(before, 0, 1, at, 0)
+
+      @add_simplex([number, triangle.to_a, triangle.to_b])
+    }
+  }
+
+  if @ledger.max_dimension == 3 {
+    spec triangles = complex.fan.size
+    tetrahedra = complex.add_tetrahedra(graph)
+    for at, faces in tetrahedra.boundaries {
+      invariant @has_added(graph.edges, number + 1)
+        and @ledger.has_counted(before, 0, 1, triangles, at)
+
+      @add_simplex(faces)
+    }
+
+    @ledger.add_leftovers(tetrahedra.redundant)
+  }
+
+  proof counts_follow(before, @ledger, graph, number)
 }
 
 fn Sweep.add_simplex(edit self, faces: [Size]) {
@@ -116,10 +165,16 @@ spec fn Sweep.has_added(self, edges: [Edge], count: Int) -> Bool {
   @ledger.has_dates_from(edges) and (@matrices.size < 2 or @matrices[1].row_count() == count)
 }
 
-// Adding a simplex keeps `has_added` true, provided that an edge is added at its own length.
+// Adding a simplex counts it, and keeps `has_added` true, provided that an edge is added at its own
+// length.
 spec fn Sweep.has_one_more(self, before: Sweep, dimension: Int) -> Bool {
-  @ledger.max_dimension == before.ledger.max_dimension
-    and @ledger.now.scale == before.ledger.now.scale
+  @ledger.has_counted(
+    before.ledger,
+    Int(dimension == 0),
+    Int(dimension == 1),
+    Int(dimension == 2),
+    Int(dimension == 3),
+  )
     and every edges: List<Edge> {
       every count: Size {
         if before.has_added(edges, count) {
@@ -133,4 +188,44 @@ spec fn Sweep.has_one_more(self, before: Sweep, dimension: Int) -> Bool {
         }
       }
     }
+}
+
+// How many simplices of one dimension should have been built with the first `count` edges.
+pub spec fn expected(graph: Graph, max_dimension: Int, dimension: Int, count: Int) -> Int {
+  if dimension <= max_dimension { graph.simplices(dimension, count) } else { 0 }
+}
+
+// The first `count` edges keep within the size limit, and so do any fewer.
+pub spec fn fits(graph: Graph, max_dimension: Int, max_simplices: Int, count: Int) -> Bool {
+  every fewer in 0..count + 1 { graph.size_up_to(max_dimension, fewer) <= max_simplices }
+}
+
+// It has counted the simplices of the first `count` edges, each at its own scale.
+spec fn has_counts_of(counted: Ledger, graph: Graph, count: Int) -> Bool {
+  counted.simplex_count == graph.size_up_to(counted.max_dimension, count)
+    and every dimension: Dimension {
+      every scale: Scale {
+        counted.built_by(dimension, scale)
+          == expected(graph, counted.max_dimension, dimension, min(count, graph.edges_at(scale)))
+      }
+    }
+}
+
+proof fn counts_follow(before: Ledger, after: Ledger, graph: Graph, number: Int) {
+  spec highest = before.max_dimension
+
+  require 0 <= number < graph.edges.size, before.now.scale == graph.edges[number].length
+  require has_counts_of(before, graph, number)
+  require after.has_counted(
+    before,
+    0,
+    1,
+    expected(graph, highest, 2, number + 1) - expected(graph, highest, 2, number),
+    expected(graph, highest, 3, number + 1) - expected(graph, highest, 3, number),
+  )
+
+  claim has_counts_of(after, graph, number + 1)
+
+  items_and_edges(graph, number)
+  items_and_edges(graph, number + 1)
 }

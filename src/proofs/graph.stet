@@ -49,3 +49,37 @@ pub proof fn edge_completes(graph: Graph, count: Int, apexes: [Int], dimension: 
     (a, b) => are_joined(graph.edges, count, a, b),
   )
 }
+
+pub proof fn starts_empty(graph: Graph, dimension: Int) {
+  require dimension >= 1
+
+  claim graph.simplices(dimension, 0) == 0
+
+  count = 0
+  unfold graph.simplices(dimension, count)
+  cliques.none_without_edges(
+    dimension + 1,
+    range_list(0, graph.links.size),
+    (a, b) => are_joined(graph.edges, count, a, b),
+  )
+}
+
+pub proof fn items_and_edges(graph: Graph, count: Int) {
+  require 0 <= count <= graph.edges.size
+  decreases count
+
+  claim graph.simplices(0, count) == graph.links.size and graph.simplices(1, count) == count
+
+  unfold graph.simplices(0, count)
+  if count == 0 {
+    starts_empty(graph, 1)
+  } else {
+    edge = graph.edges[count - 1]
+    items = range_list(0, graph.links.size)
+    prove every item in 0..graph.links.size { items[item] == item and items.has(item) }
+    beside_a = cliques.beside(edge.a, items, (a, b) => are_joined(graph.edges, count - 1, a, b))
+    apexes = cliques.beside(edge.b, beside_a, (a, b) => are_joined(graph.edges, count - 1, a, b))
+    edge_completes(graph, count, apexes, 1)
+    items_and_edges(graph, count - 1)
+  }
+}
