@@ -7,9 +7,10 @@ pub module
 part proofs/holes
 
 import ./src/cycles
-import ./src/graph { Graph }
+import ./src/graph { Graph, items_and_edges }
 import ./src/ledger { Bar, Step, built_by }
 import ./src/pairs
+import ./src/rips
 import ./src/sweep
 
 // A distance: an F64 that's 0 or more, and may be infinite.
@@ -109,6 +110,25 @@ pub fn find<Item: Any, E>(
     }
   }
 
+  // The counts of simplices are the data's own, and it's refused as too large just when it is. The
+  // table is any that holds what the distance function returns.
+  claim every table: List<List<F64>> {
+    if table.size == items.size and every b in 0..items.size {
+      every a in 0..b {
+        distance(items[a], items[b]) returns length
+          and identical(rips.length_in(table, a, b), some(length))
+      }
+    } {
+      if succeeds {
+        has_counts_of(result, table) and fits(table, limits, limits.max_scale)
+      } else if fails TooLarge(e) {
+        is_true_of(e, table, limits)
+      } else {
+        fails BadDistance
+      }
+    }
+  }
+
   // Each loop's cycle is closed, and passes once through each of three items or more. Its first
   // step is as long as the loop's birth, and no step is longer.
   claim if succeeds {
@@ -146,6 +166,24 @@ fn barcode_of(nearby: Graph, limits: Limits) -> Barcode {
   claim if succeeds { identical(result.limits, limits) }
   claim if succeeds {
     every feature in result.features { has_its_cycle(feature, nearby) }
+  }
+
+  claim every table: List<List<F64>> {
+    if succeeds and is_measured(nearby, table, limits) {
+      has_counts_of(result, table) and fits(table, limits, limits.max_scale)
+    }
+  } by {
+    if succeeds and is_measured(nearby, table, limits) {
+      counts_are_the_datas(result, nearby, table)
+    }
+  }
+
+  claim every table: List<List<F64>> {
+    if fails TooLarge(e) and is_measured(nearby, table, limits) { is_true_of(e, table, limits) }
+  } by {
+    if fails TooLarge(e) and is_measured(nearby, table, limits) {
+      refusal_is_the_datas(e, nearby, table, limits)
+    }
   }
 
   history = sweep.run(nearby, limits.max_dimension, limits.max_simplices)
@@ -231,6 +269,34 @@ pub fn Barcode.count_leftovers(self, scale: F64) -> Int {
 }
 
 // The claims above are written in these terms.
+
+// Past the scale limit, the counts are those at the limit.
+spec fn has_counts_of(barcode: Barcode, table: [List<F64>]) -> Bool {
+  every dimension: Dimension {
+    every scale: Scale {
+      reached = if scale <= barcode.limits.max_scale { scale } else { barcode.limits.max_scale }
+      built_by(barcode.steps, dimension, scale)
+        == if dimension <= barcode.limits.max_dimension {
+          rips.simplices(table, dimension, reached)
+        } else {
+          0
+        }
+    }
+  }
+}
+
+spec fn fits(table: [List<F64>], limits: Limits, scale: F64) -> Bool {
+  rips.size_up_to(table, limits.max_dimension, scale) <= limits.max_simplices
+}
+
+// The data is too large at the scale limit, and the refusal has the least scale at which it is.
+spec fn is_true_of(refusal: TooLarge, table: [List<F64>], limits: Limits) -> Bool {
+  refusal.max_simplices == limits.max_simplices
+    and refusal.scale <= limits.max_scale
+    and every scale: Scale {
+      if scale <= limits.max_scale { fits(table, limits, scale) == (scale < refusal.scale) }
+    }
+}
 
 spec fn is_known_to_outlast(feature: Feature, threshold: F64, max_scale: F64) -> Bool {
   if feature.death is :at(death) {

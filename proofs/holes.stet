@@ -1,4 +1,5 @@
-// Carries what's proved of the ledger's bars and steps over to a Barcode's features and counts.
+// Carries what's proved of the ledger's bars and steps over to a Barcode's features and counts,
+// and what's proved of the graph over to the data.
 
 part of holes
 
@@ -38,4 +39,95 @@ proof fn weigh_steps(steps: [Step], max_dimension: Int, scale: F64) {
       + built_by(steps, 2, scale)
       - built_by(steps, 3, scale)
       - if max_dimension == 2 { leftovers_by(steps, scale) } else { -leftovers_by(steps, scale) }
+}
+
+spec fn is_measured(nearby: Graph, table: [List<F64>], limits: Limits) -> Bool {
+  rips.is_measured(nearby, table, limits.max_scale, limits.max_simplices)
+}
+
+// If edges were left out for want of room, then with the items, those that were kept are already
+// over the size limit. So within that limit, none was.
+proof fn nothing_is_lost(nearby: Graph, table: [List<F64>], limits: Limits, scale: F64) {
+  spec count = nearby.edges_at(scale)
+
+  require is_measured(nearby, table, limits), scale <= limits.max_scale
+  require nearby.size_up_to(limits.max_dimension, count) <= limits.max_simplices
+
+  claim every dimension in 0..4 {
+    nearby.simplices(dimension, count) == rips.simplices(table, dimension, scale)
+  } by {
+    items_and_edges(nearby, count)
+    rips.none_is_missed(nearby, table, limits.max_scale, limits.max_simplices, dimension, scale)
+  }
+}
+
+proof fn counts_are_the_datas(barcode: Barcode, nearby: Graph, table: [List<F64>]) {
+  spec limits = barcode.limits
+
+  require is_measured(nearby, table, limits)
+  require sweep.are_counts_of(barcode.steps, nearby, limits.max_dimension)
+  require sweep.fits(nearby, limits.max_dimension, limits.max_simplices, nearby.edges.size)
+
+  claim has_counts_of(barcode, table) and fits(table, limits, limits.max_scale)
+
+  nothing_is_lost(nearby, table, limits, limits.max_scale)
+  prove every scale: Scale {
+    if scale <= limits.max_scale {
+      every dimension in 0..4 {
+        nearby.simplices(dimension, nearby.edges_at(scale))
+          == rips.simplices(table, dimension, scale)
+      }
+    }
+  } by {
+    nothing_is_lost(nearby, table, limits, scale)
+  }
+
+  prove every scale: Scale {
+    if scale >= limits.max_scale { nearby.edges_at(scale) == nearby.edges.size }
+  }
+}
+
+proof fn refusal_is_the_datas(
+  refusal: TooLarge,
+  nearby: Graph,
+  table: [List<F64>],
+  limits: Limits,
+) {
+  require is_measured(nearby, table, limits)
+  require refusal.max_simplices == limits.max_simplices
+  require sweep.is_first_over(refusal, nearby, limits.max_dimension)
+
+  claim is_true_of(refusal, table, limits)
+
+  prove every scale: Scale {
+    if scale < refusal.scale { fits(table, limits, scale) }
+  } by {
+    nothing_is_lost(nearby, table, limits, scale)
+  }
+
+  prove every scale: Scale {
+    every count in 0..nearby.edges_at(scale) + 1 {
+      nearby.size_up_to(limits.max_dimension, count)
+        <= rips.size_up_to(table, limits.max_dimension, scale)
+    }
+  } by {
+    none_is_invented(nearby, table, limits, scale)
+  }
+}
+
+proof fn none_is_invented(nearby: Graph, table: [List<F64>], limits: Limits, scale: F64) {
+  require is_measured(nearby, table, limits)
+
+  claim every count in 0..nearby.edges_at(scale) + 1 {
+    nearby.size_up_to(limits.max_dimension, count)
+      <= rips.size_up_to(table, limits.max_dimension, scale)
+  } by {
+    prove every dimension in 0..4 {
+      nearby.simplices(dimension, count) <= rips.simplices(table, dimension, scale)
+    } by {
+      rips.none_is_invented(
+        nearby, table, limits.max_scale, limits.max_simplices, dimension, count, scale,
+      )
+    }
+  }
 }

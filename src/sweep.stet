@@ -2,7 +2,7 @@
 
 import ./complex { Complex }
 import ./graph { Edge, Graph, Scale, items_and_edges, starts_empty }
-import ./ledger { Dimension, History, Ledger, MaxDimension, Simplex, built_by, is_dated }
+import ./ledger { Dimension, History, Ledger, MaxDimension, Simplex, Step, built_by, is_dated }
 import ./matrix { Matrix }
 
 // `scale` is the least at which there are more than `max_simplices`.
@@ -38,24 +38,10 @@ pub fn run(graph: Graph, max_dimension: MaxDimension, max_simplices: Size) -> Hi
     }
   }
 
-  // The counts are the graph's own.
-  claim if succeeds {
-    every dimension: Dimension {
-      every scale: Scale {
-        built_by(result.steps, dimension, scale)
-          == expected(graph, max_dimension, dimension, graph.edges_at(scale))
-      }
-    }
-  }
-
-  // It fails at the first edge that goes over the size limit, if there is one.
+  claim if succeeds { are_counts_of(result.steps, graph, max_dimension) }
   claim if succeeds { fits(graph, max_dimension, max_simplices, graph.edges.size) }
   claim if fails TooLarge(e) {
-    e.max_simplices == max_simplices and any number, edge in graph.edges {
-      e.scale == edge.length
-        and fits(graph, max_dimension, max_simplices, number)
-        and graph.size_up_to(max_dimension, number + 1) > max_simplices
-    }
+    e.max_simplices == max_simplices and is_first_over(e, graph, max_dimension)
   }
 
   var complex = Complex.new(graph)
@@ -191,8 +177,26 @@ spec fn Sweep.has_one_more(self, before: Sweep, dimension: Int) -> Bool {
 }
 
 // How many simplices of one dimension should have been built with the first `count` edges.
-pub spec fn expected(graph: Graph, max_dimension: Int, dimension: Int, count: Int) -> Int {
+spec fn expected(graph: Graph, max_dimension: Int, dimension: Int, count: Int) -> Int {
   if dimension <= max_dimension { graph.simplices(dimension, count) } else { 0 }
+}
+
+pub spec fn are_counts_of(steps: [Step], graph: Graph, max_dimension: Int) -> Bool {
+  every dimension: Dimension {
+    every scale: Scale {
+      built_by(steps, dimension, scale)
+        == expected(graph, max_dimension, dimension, graph.edges_at(scale))
+    }
+  }
+}
+
+// Its scale is that of the first edge that goes over the size limit.
+pub spec fn is_first_over(refusal: TooLarge, graph: Graph, max_dimension: Int) -> Bool {
+  any number, edge in graph.edges {
+    refusal.scale == edge.length
+      and fits(graph, max_dimension, refusal.max_simplices, number)
+      and graph.size_up_to(max_dimension, number + 1) > refusal.max_simplices
+  }
 }
 
 // The first `count` edges keep within the size limit, and so do any fewer.

@@ -1,0 +1,110 @@
+// Says how many simplices the data has at each scale, straight from its distances, and proves that
+// the graph of its shortest edges has the same. None of it is ever run.
+//
+// A `table` has a row for each item. For a < b, their distance is `table[a][b]`.
+
+import ./cliques
+import ./graph { Graph, are_joined, is_near }
+import ./pairs { accounts_for }
+
+// The number of sets of `dimension + 1` items in which no two are further apart than the scale.
+pub spec fn simplices(table: [List<F64>], dimension: Int, scale: F64) -> Int {
+  opaque
+
+  claim result >= 0
+  claim if dimension == 0 { result == table.size }
+
+  cliques.count(dimension + 1, range_list(0, table.size), (a, b) => are_near(table, a, b, scale))
+}
+
+// The same, for all the dimensions up to one.
+pub spec fn size_up_to(table: [List<F64>], max_dimension: Int, scale: F64) -> Int {
+  simplices(table, 0, scale)
+    + simplices(table, 1, scale)
+    + (if max_dimension >= 2 { simplices(table, 2, scale) } else { 0 })
+    + if max_dimension >= 3 { simplices(table, 3, scale) } else { 0 }
+}
+
+spec fn are_near(table: [List<F64>], a: Int, b: Int, scale: F64) -> Bool {
+  a != b and length_in(table, min(a, b), max(a, b)) is some(length) and is_near(length, scale)
+}
+
+pub spec fn length_in(table: [List<F64>], a: Int, b: Int) -> F64? {
+  if 0 <= a < table.size and 0 <= b < table[a].size { table[a][b] } else { none }
+}
+
+// The graph's edges are what `pairs.measure` finds in this table.
+pub spec fn is_measured(graph: Graph, table: [List<F64>], max_scale: F64, max_edges: Int) -> Bool {
+  graph.links.size == table.size
+    and (every edge in graph.edges {
+      length_in(table, edge.a, edge.b) is some(length)
+        and length == edge.length
+        and is_near(length, max_scale)
+    })
+    and every b in 0..table.size {
+      every a in 0..b {
+        length_in(table, a, b) is some(length)
+          and accounts_for(graph.edges, max_scale, max_edges, a, b, length)
+      }
+    }
+}
+
+// Edges that are present at a scale make no simplex that the data doesn't have.
+pub proof fn none_is_invented(
+  graph: Graph,
+  table: [List<F64>],
+  max_scale: F64,
+  max_edges: Int,
+  dimension: Int,
+  count: Int,
+  scale: F64,
+) {
+  require is_measured(graph, table, max_scale, max_edges), count <= graph.edges_at(scale)
+
+  claim graph.simplices(dimension, count) <= simplices(table, dimension, scale)
+
+  unfold graph.simplices(dimension, count)
+  unfold simplices(table, dimension, scale)
+  items = range_list(0, table.size)
+  cliques.grows(
+    dimension + 1,
+    items,
+    (a, b) => are_joined(graph.edges, count, a, b),
+    items,
+    (a, b) => are_near(table, a, b, scale),
+  )
+}
+
+// They make all that it has, unless there was no room for some edge of that scale.
+pub proof fn none_is_missed(
+  graph: Graph,
+  table: [List<F64>],
+  max_scale: F64,
+  max_edges: Int,
+  dimension: Int,
+  scale: F64,
+) {
+  require is_measured(graph, table, max_scale, max_edges), scale <= max_scale
+  require graph.edges_at(scale) < max_edges or table.size == 0
+
+  claim graph.simplices(dimension, graph.edges_at(scale)) == simplices(table, dimension, scale)
+
+  count = graph.edges_at(scale)
+  none_is_invented(graph, table, max_scale, max_edges, dimension, count, scale)
+  unfold graph.simplices(dimension, count)
+  unfold simplices(table, dimension, scale)
+  prove every b in 0..table.size {
+    every a in 0..b {
+      if are_near(table, a, b, scale) { are_joined(graph.edges, count, a, b) }
+    }
+  }
+
+  items = range_list(0, table.size)
+  cliques.grows(
+    dimension + 1,
+    items,
+    (a, b) => are_near(table, a, b, scale),
+    items,
+    (a, b) => are_joined(graph.edges, count, a, b),
+  )
+}
