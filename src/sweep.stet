@@ -16,6 +16,11 @@ TooLarge is Shown {
 
 // The largest `max_scale` that keeps within the limit, or none if even 0 doesn't.
 pub fn TooLarge.fitting_scale(self) -> Scale? {
+  claim (result is none) == (@scale == 0.0)
+  claim if result is some(fitting) {
+    every scale: Scale { (scale <= fitting) == (scale < @scale) }
+  }
+
   if @scale > 0.0 { Scale(@scale.nextafter(0.0)) } else { none }
 }
 

@@ -1,0 +1,46 @@
+// The package's promises, put in terms of its public calls. This file is only here for its proofs.
+//
+// A generic function is proved just for the types that it's given here. But `find` only looks at
+// items through their distances, so any data is the same to it as some table of those.
+
+import ./holes { Barcode, Dimension, Limits, Scale }
+import ./src/rips
+
+// Items are numbered, and for a < b their distance is `table[a][b]`. The table may hold any floats.
+pub fn find_in(table: List<List<F64>>, limits: Limits) -> Barcode {
+  proved require every row in table { row.size == table.size }
+
+  // Good data that's within the limits is never refused, and any other always is.
+  claim succeeds
+    == ((every b in 0..table.size {
+      every a in 0..b { table[a][b] >= 0.0 }
+    }) and rips.size_up_to(table, limits.max_dimension, limits.max_scale) <= limits.max_simplices)
+
+  claim if succeeds {
+    every dimension: Dimension {
+      every scale: Scale {
+        if dimension <= limits.max_dimension and scale <= limits.max_scale {
+          result.count_simplices(dimension, scale) == rips.simplices(table, dimension, scale)
+        }
+      }
+    }
+  }
+
+  // The living features add up to the alternating count of the data's own simplices.
+  claim if succeeds and limits.max_dimension == 3 {
+    every scale: Scale {
+      if scale <= limits.max_scale {
+        result.count_alive(:cluster, scale)
+            - result.count_alive(:loop, scale)
+            + result.count_alive(:void, scale)
+            - result.count_leftovers(scale)
+          == table.size
+            - rips.simplices(table, 1, scale)
+            + rips.simplices(table, 2, scale)
+            - rips.simplices(table, 3, scale)
+      }
+    }
+  }
+
+  holes.find(List.filled_by(table.size, item => item), (a, b) => table[a][b], limits)
+}
