@@ -11,7 +11,7 @@ type Seed = Int where 0 <= it <= 1_000_000
 const no_limit = 1_000_000_000
 
 // `length` is asked about each pair once, with the earlier item first.
-fn table_of(count: Size, length: fn(Size, Size) -> F64) -> List<List<F64>> {
+pub fn table_of(count: Size, length: fn(Size, Size) -> F64) -> List<List<F64>> {
   var distances = List.filled(count, List.filled(count, 0.0))
   for b in 0..count {
     for a in 0..b {
@@ -32,7 +32,7 @@ fn lives_in(barcode: Barcode) -> List<Life> {
 }
 
 // Compares every birth, death and count with the textbook's, and returns the features.
-fn compare(distances: [List<F64>], max_scale: F64) -> List<Life> {
+pub fn compare(distances: [List<F64>], max_scale: F64) -> List<Life> {
   simplices = simplices_of(distances, max_scale)
   lives = lives_of(simplices)
   for max_dimension in 1..4 {

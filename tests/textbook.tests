@@ -21,7 +21,9 @@ pub fn simplices_of(distances: [List<F64>], max_scale: F64) -> List<List<Simplex
       for item in face.items[dimension - 1] + 1..distances.size {
         var scale = face.scale
         for other in face.items { scale = max(scale, distances[other][item]) }
-        if scale <= max_scale { larger.push(Simplex { items: face.items + [item], scale }) }
+        if scale.is_finite() and scale <= max_scale {
+          larger.push(Simplex { items: face.items + [item], scale })
+        }
       }
     }
 

@@ -1,0 +1,43 @@
+// The proofs say nothing about a call that panics, so these try the ends of each range.
+
+import holes { BadDistance, Limits }
+import ./large { compare, table_of }
+import ./shapes { numbers }
+
+type Pick = Int where 0 <= it <= 7
+
+const extremes: List<F64> = [
+  -0.0,
+  0.0,
+  F64.from_bits(1),
+  1.0,
+  1.0 + F64.epsilon(),
+  1e300,
+  F64.max_value(),
+  F64.infinity(),
+]
+
+test "extreme distances and scales have the textbook's features" (picks: [Pick; 81], limit: Pick) {
+  _ = compare(table_of(9, (a, b) => extremes[picks[a * 9 + b]]), extremes[limit])
+}
+
+test "a threshold of 0 drops nothing" (picks: [Pick; 81], limit: Pick) {
+  limits = Limits { max_scale: extremes[limit], max_simplices: Size.largest() }
+  barcode = holes.find(numbers(9), (a, b) => extremes[picks[a * 9 + b]], limits)
+  expect barcode.outlasting(0.0) == barcode.features
+}
+
+test "a bad distance is refused after the edges have filled the size limit" {
+  bad = each(-F64.from_bits(1), F64.nan())
+  limits = Limits { max_scale: 5.0, max_simplices: 10 }
+  expect holes.find(
+    numbers(10),
+    (a, _) => if a == 8 { bad } else { 1.0 },
+    limits,
+  ) fails BadDistance { first: 8, second: 9, .. }
+}
+
+test "no items fit a size limit of 0" {
+  limits = Limits { max_scale: 0.0, max_simplices: 0 }
+  expect holes.find(numbers(0), (_, _) => 0.0, limits).features.is_empty()
+}
