@@ -7,6 +7,7 @@
 part proofs/complex
 
 import ./cliques
+import ./fence { Fence, between_is_weight, closes_over_edge }
 import ./graph { Edge, Graph, are_joined, degree_grows, edge_completes, lists_neighbors }
 
 // A triangle on the newest edge: its third corner, and the edges from there to the ends a and b.
@@ -57,11 +58,16 @@ pub fn Complex.add_edge(edit self, graph: Graph) {
       (mark is not none) == any i in 0..at { from_b[i].item == item }
     }
 
+    invariant every item, mark in @marks {
+      if mark is some(side) { side < graph.edges.size and graph.edges[side].joins(b, item) }
+    }
+
     @marks[link.item] = link.edge
   }
 
   for at, link in from_a {
     invariant @fan.all_distinct(triangle => triangle.apex)
+    invariant every triangle in @fan { has_sides(triangle, graph, graph.edges[@edge_count]) }
     invariant every triangle in @fan {
       triangle.apex < @marks.size
         and @marks[triangle.apex] is not none
@@ -189,6 +195,14 @@ pub spec fn Complex.is_part_of(self, graph: Graph) -> Bool {
 
 pub spec fn Complex.has_fan_of(self, graph: Graph) -> Bool {
   graph.are_apexes(@edge_count - 1, apexes(@fan))
+    and every triangle in @fan { has_sides(triangle, graph, graph.edges[@edge_count - 1]) }
+}
+
+spec fn has_sides(triangle: Triangle, graph: Graph, base: Edge) -> Bool {
+  graph.edges.get(triangle.to_a) is some(to_a)
+    and graph.edges.get(triangle.to_b) is some(to_b)
+    and to_a.joins(base.a, triangle.apex)
+    and to_b.joins(base.b, triangle.apex)
 }
 
 spec fn apexes(fan: [Triangle]) -> [Int] { fan.map(triangle => Int(triangle.apex)) }

@@ -33,8 +33,8 @@ pub type Ledger {
   pub readonly simplex_count: Size = 0,
   pub readonly now: Step,
   earlier: List<Step> = [],
-  births: Map<Simplex, Scale> = Map(),
-  ended: List<Bar> = [],
+  pub readonly births: Map<Simplex, Scale> = Map(),
+  pub readonly ended: List<Bar> = [],
 }
   claim every origin, birth in @births { origin.dimension < @max_dimension and birth <= @now.scale }
   claim every bar in @ended { bar.is_within(@now.scale) }
@@ -94,6 +94,10 @@ pub fn Ledger.add_leftovers(edit self, count: Size) {
 pub fn Ledger.finish(take self) -> History {
   claim result.is_balanced(old @max_dimension)
   claim every bar in result.bars { bar.is_within(old @now.scale) }
+  claim every bar in result.bars {
+    (old @ended).has(bar) or (bar.death is :open_ended and (old @births).has(bar.origin))
+  }
+
   claim every dimension: Dimension {
     every scale: F64 {
       built_by(result.steps, dimension, scale) == (old self).built_by(dimension, scale)

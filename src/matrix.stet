@@ -6,6 +6,8 @@
 // it comes to zero, as nearly all do. Here the stored columns are themselves reduced again whenever
 // they're used, as union-find shortens its paths, so a new one usually takes an addition per face.
 
+part proofs/matrix
+
 import ./fence { Fence, one_more_row, pairs_cancel }
 
 type Row =

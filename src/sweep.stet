@@ -1,9 +1,12 @@
 // Grows the scale from 0, and reduces each simplex's column as soon as the simplex is built.
 
-import ./complex { Complex }
+part proofs/sweep
+
+import ./complex { Complex, stays_closed }
+import ./fence { Fence, has_hole }
 import ./graph { Edge, Graph, Scale, items_and_edges, starts_empty }
-import ./ledger { Dimension, History, Ledger, MaxDimension, Simplex, Step, built_by, is_dated }
-import ./matrix { Matrix }
+import ./ledger { Bar, Dimension, History, Ledger, MaxDimension, Simplex, Step, built_by, is_dated }
+import ./matrix { Matrix, allows_own_fence }
 
 // `scale` is the least at which there are more than `max_simplices`.
 pub data TooLarge { max_simplices: Size, scale: Scale }
@@ -28,6 +31,9 @@ pub fn TooLarge.fitting_scale(self) -> Scale? {
 // d + 1.
 type Sweep { ledger: Ledger, matrices: List<Matrix> }
   claim @matrices.size == @ledger.max_dimension
+  claim every origin, _ in @ledger.births {
+    origin.dimension < @matrices.size and @matrices[origin.dimension].is_living(origin.number)
+  }
 
 pub fn run(graph: Graph, max_dimension: MaxDimension, max_simplices: Size) -> History {
   require graph.item_count() <= max_simplices
@@ -41,6 +47,10 @@ pub fn run(graph: Graph, max_dimension: MaxDimension, max_simplices: Size) -> Hi
     if succeeds and graph.is_within(limit) {
       every bar in result.bars { bar.is_within(limit) }
     }
+  }
+
+  claim if succeeds {
+    every bar in result.bars { is_hole_for_life(bar, graph) }
   }
 
   claim if succeeds { are_counts_of(result.steps, graph, max_dimension) }
@@ -59,6 +69,8 @@ pub fn run(graph: Graph, max_dimension: MaxDimension, max_simplices: Size) -> Hi
   for item in 0..graph.item_count() {
     invariant sweep.has_added(graph.edges, 0) and sweep.ledger.has_counted(empty, item, 0, 0, 0)
 
+    invariant sweep.ledger.ended.is_empty()
+
     sweep.start_feature(0)
   }
 
@@ -74,7 +86,7 @@ pub fn run(graph: Graph, max_dimension: MaxDimension, max_simplices: Size) -> Hi
     invariant complex.is_part_of(graph) and (max_dimension < 2 or complex.edge_count == number)
     invariant sweep.ledger.now.scale
       == if number == 0 { 0.0 } else { graph.edges[number - 1].length }
-    invariant has_counts_of(sweep.ledger, graph, number)
+    invariant has_counts_of(sweep.ledger, graph, number) and sweep.has_fences(graph, number)
     invariant fits(graph, max_dimension, max_simplices, number)
 
     sweep.ledger.advance(edge.length)
@@ -84,6 +96,7 @@ pub fn run(graph: Graph, max_dimension: MaxDimension, max_simplices: Size) -> Hi
     }
   }
 
+  proof living_loops_are_holes(sweep, graph, graph.edges.size)
   sweep.ledger.finish()
 }
 
@@ -92,11 +105,13 @@ fn Sweep.add_edge(edit self, edit complex: Complex, graph: Graph, number: Size) 
   spec before = old @ledger
   proved require number < graph.edges.size and @ledger.now.scale == graph.edges[number].length
   proved require @has_added(graph.edges, number) and has_counts_of(@ledger, graph, number)
+  proved require @has_fences(graph, number)
   proved require complex.is_part_of(graph)
     and (@ledger.max_dimension < 2 or complex.edge_count == number)
 
   claim @ledger.max_dimension == before.max_dimension and @ledger.now.scale == before.now.scale
   claim @has_added(graph.edges, number + 1) and has_counts_of(@ledger, graph, number + 1)
+  claim @has_fences(graph, number + 1)
   claim complex.is_part_of(graph)
     and (@ledger.max_dimension < 2 or complex.edge_count == number + 1)
 
@@ -104,10 +119,24 @@ fn Sweep.add_edge(edit self, edit complex: Complex, graph: Graph, number: Size) 
   @add_simplex([a, b])
   if @ledger.max_dimension >= 2 {
     complex.add_edge(graph)
+    proof living_loops_are_holes(self, graph, number)
     for at, triangle in complex.fan {
+      invariant @has_fences(graph, number) and @has_living_holes(graph, number)
+      invariant every fence: Fence {
+        if @matrices[1].allows(fence) {
+          every done in complex.fan[..at] { not fence.is_crossed([number, done.to_a, done.to_b]) }
+        }
+      }
+
       invariant @has_added(graph.edges, number + 1) and @ledger.has_counted(before, 0, 1, at, 0)
 
       @add_simplex([number, triangle.to_a, triangle.to_b])
+    }
+
+    prove every fence: Fence {
+      if @matrices[1].allows(fence) { fence.is_closed(graph, number + 1) }
+    } by {
+      stays_closed(complex, graph, fence)
     }
   }
 
@@ -115,6 +144,7 @@ fn Sweep.add_edge(edit self, edit complex: Complex, graph: Graph, number: Size) 
     spec triangles = complex.fan.size
     tetrahedra = complex.add_tetrahedra(graph)
     for at, faces in tetrahedra.boundaries {
+      invariant @has_fences(graph, number + 1)
       invariant @has_added(graph.edges, number + 1)
         and @ledger.has_counted(before, 0, 1, triangles, at)
 
@@ -129,6 +159,22 @@ fn Sweep.add_edge(edit self, edit complex: Complex, graph: Graph, number: Size) 
 
 fn Sweep.add_simplex(edit self, faces: [Size]) {
   claim @has_one_more(old self, faces.size - 1)
+  claim @matrices.size < 2 or every fence: Fence {
+    if @matrices[1].allows(fence) {
+      (old @matrices)[1].allows(fence) and (faces.size != 3 or not fence.is_crossed(faces))
+    }
+  }
+
+  claim every origin, _ in @ledger.births {
+    (old @ledger).births.has(origin) or origin.dimension == faces.size - 1
+  }
+
+  claim every bar in @ledger.ended {
+    (old @ledger).ended.has(bar)
+      or ((old @ledger).births.has(bar.origin)
+        and bar.origin.dimension == faces.size - 2
+        and bar.death == :at(@ledger.now.scale))
+  }
 
   dimension: Dimension = faces.size - 1
   is_highest = dimension == @ledger.max_dimension
@@ -144,6 +190,14 @@ fn Sweep.add_simplex(edit self, faces: [Size]) {
 
 fn Sweep.start_feature(edit self, dimension: Dimension) {
   claim @has_one_more(old self, dimension)
+  claim @matrices.size < 2 or every fence: Fence {
+    if @matrices[1].allows(fence) { (old @matrices)[1].allows(fence) }
+  }
+
+  claim identical(@ledger.ended, old @ledger.ended)
+  claim every origin, _ in @ledger.births {
+    (old @ledger).births.has(origin) or origin.dimension == dimension
+  }
 
   number = @matrices[dimension].add_row(starts_feature: true)
   @ledger.start_feature(Simplex { dimension, number })
@@ -151,34 +205,13 @@ fn Sweep.start_feature(edit self, dimension: Dimension) {
 
 // The claims above are written in these terms.
 
-// This many edges have a row, and each loop so far was born with its edge.
-spec fn Sweep.has_added(self, edges: [Edge], count: Int) -> Bool {
-  @ledger.has_dates_from(edges) and (@matrices.size < 2 or @matrices[1].row_count() == count)
-}
-
-// Adding a simplex counts it, and keeps `has_added` true, provided that an edge is added at its own
-// length.
-spec fn Sweep.has_one_more(self, before: Sweep, dimension: Int) -> Bool {
-  @ledger.has_counted(
-    before.ledger,
-    Int(dimension == 0),
-    Int(dimension == 1),
-    Int(dimension == 2),
-    Int(dimension == 3),
-  )
-    and every edges: List<Edge> {
-      every count: Size {
-        if before.has_added(edges, count) {
-          if dimension != 1 {
-            @has_added(edges, count)
-          } else if count < edges.size and edges[count].length == before.ledger.now.scale {
-            @has_added(edges, count + 1)
-          } else {
-            true
-          }
-        }
-      }
-    }
+// A loop is a real hole until an edge as long as its death is added, or else to the last edge.
+pub spec fn is_hole_for_life(bar: Bar, graph: Graph) -> Bool {
+  if bar.origin.dimension != 1 { return true }
+  :at(death) = bar.death else return has_hole(graph, bar.origin.number, graph.edges.size)
+  any count, edge in graph.edges {
+    edge.length == death and has_hole(graph, bar.origin.number, count)
+  }
 }
 
 // How many simplices of one dimension should have been built with the first `count` edges.
@@ -207,34 +240,4 @@ pub spec fn is_first_over(refusal: TooLarge, graph: Graph, max_dimension: Int) -
 // The first `count` edges keep within the size limit, and so do any fewer.
 pub spec fn fits(graph: Graph, max_dimension: Int, max_simplices: Int, count: Int) -> Bool {
   every fewer in 0..count + 1 { graph.size_up_to(max_dimension, fewer) <= max_simplices }
-}
-
-// It has counted the simplices of the first `count` edges, each at its own scale.
-spec fn has_counts_of(counted: Ledger, graph: Graph, count: Int) -> Bool {
-  counted.simplex_count == graph.size_up_to(counted.max_dimension, count)
-    and every dimension: Dimension {
-      every scale: Scale {
-        counted.built_by(dimension, scale)
-          == expected(graph, counted.max_dimension, dimension, min(count, graph.edges_at(scale)))
-      }
-    }
-}
-
-proof fn counts_follow(before: Ledger, after: Ledger, graph: Graph, number: Int) {
-  spec highest = before.max_dimension
-
-  require 0 <= number < graph.edges.size, before.now.scale == graph.edges[number].length
-  require has_counts_of(before, graph, number)
-  require after.has_counted(
-    before,
-    0,
-    1,
-    expected(graph, highest, 2, number + 1) - expected(graph, highest, 2, number),
-    expected(graph, highest, 3, number + 1) - expected(graph, highest, 3, number),
-  )
-
-  claim has_counts_of(after, graph, number + 1)
-
-  items_and_edges(graph, number)
-  items_and_edges(graph, number + 1)
 }

@@ -33,3 +33,30 @@ proof fn joins_are_counted(
   pigeonhole(found, item => item, joined)
   pigeonhole(joined, item => item, found)
 }
+
+// A fence stays closed if none of the newest edge's triangles crosses it, since the fan has them
+// all.
+pub proof fn stays_closed(complex: Complex, graph: Graph, fence: Fence) {
+  spec edge = complex.edge_count - 1
+
+  require complex.has_fan_of(graph), fence.is_closed(graph, edge)
+  require every triangle in complex.fan {
+    not fence.is_crossed([edge, triangle.to_a, triangle.to_b])
+  }
+
+  claim fence.is_closed(graph, complex.edge_count)
+
+  (a, b) = (graph.edges[edge].a, graph.edges[edge].b)
+  between_is_weight(fence, graph, edge, a, b)
+  prove every triangle in complex.fan {
+    (
+      fence.between(graph, a, b) + fence.between(graph, a, triangle.apex)
+        + fence.between(graph, b, triangle.apex)
+    ) % 2 == 0
+  } by {
+    between_is_weight(fence, graph, triangle.to_a, a, triangle.apex)
+    between_is_weight(fence, graph, triangle.to_b, b, triangle.apex)
+  }
+
+  closes_over_edge(fence, graph, edge, apexes(complex.fan))
+}
