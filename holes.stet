@@ -7,6 +7,7 @@ pub module
 part proofs/holes
 
 import ./src/cycles
+import ./src/fence { had_hole_before, has_hole }
 import ./src/graph { Graph, items_and_edges }
 import ./src/ledger { Bar, Step, built_by }
 import ./src/pairs
@@ -110,8 +111,8 @@ pub fn find<Item: Any, E>(
     }
   }
 
-  // The counts of simplices are the data's own, and it's refused as too large just when it is. The
-  // table is any that holds what the distance function returns.
+  // The counts of simplices are the data's own, its loops are real, and it's refused as too large
+  // just when it is. The table is any that holds what the distance function returns.
   claim every table: List<List<F64>> {
     if table.size == items.size and every b in 0..items.size {
       every a in 0..b {
@@ -120,7 +121,9 @@ pub fn find<Item: Any, E>(
       }
     } {
       if succeeds {
-        has_counts_of(result, table) and fits(table, limits, limits.max_scale)
+        has_counts_of(result, table)
+          and has_holes_of(result, table)
+          and fits(table, limits, limits.max_scale)
       } else if fails TooLarge(e) {
         is_true_of(e, table, limits)
       } else {
@@ -170,11 +173,14 @@ fn barcode_of(nearby: Graph, limits: Limits) -> Barcode {
 
   claim every table: List<List<F64>> {
     if succeeds and is_measured(nearby, table, limits) {
-      has_counts_of(result, table) and fits(table, limits, limits.max_scale)
+      has_counts_of(result, table)
+        and has_holes_of(result, table)
+        and fits(table, limits, limits.max_scale)
     }
   } by {
     if succeeds and is_measured(nearby, table, limits) {
       counts_are_the_datas(result, nearby, table)
+      holes_are_the_datas(result, nearby, table)
     }
   }
 
@@ -205,7 +211,12 @@ fn barcode_of(nearby: Graph, limits: Limits) -> Barcode {
 
 fn feature_of(nearby: Graph, bar: Bar) -> Feature {
   claim describes(result, bar)
-  claim if ledger.is_dated(bar.origin, bar.birth, nearby.edges) { has_its_cycle(result, nearby) }
+  claim if ledger.is_dated(bar.origin, bar.birth, nearby.edges)
+      and sweep.is_hole_for_life(bar, nearby) {
+    has_its_cycle(result, nearby)
+  } by {
+    lasts_until_death(bar, nearby)
+  }
 
   kind = Kind.all[bar.origin.dimension]
   cycle = if kind == :loop { cycles.closed_by(nearby, bar.origin.number) } else { [] }
@@ -281,6 +292,19 @@ spec fn has_counts_of(barcode: Barcode, table: [List<F64>]) -> Bool {
         } else {
           0
         }
+    }
+  }
+}
+
+// Each loop's cycle goes around a hole at every scale at which that loop is alive.
+spec fn has_holes_of(barcode: Barcode, table: [List<F64>]) -> Bool {
+  every feature in barcode.features {
+    every scale: Scale {
+      if feature.kind == :loop
+          and feature.is_alive_at(scale)
+          and scale <= barcode.limits.max_scale {
+        rips.is_around_a_hole(table, feature.cycle, scale)
+      }
     }
   }
 }

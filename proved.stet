@@ -26,6 +26,17 @@ pub fn find_in(table: List<List<F64>>, limits: Limits) -> Barcode {
     }
   }
 
+  // While a loop is alive, no triangles fill its cycle in.
+  claim if succeeds {
+    every feature in result.features {
+      every scale: Scale {
+        if feature.kind == :loop and feature.is_alive_at(scale) and scale <= limits.max_scale {
+          rips.is_around_a_hole(table, feature.cycle, scale)
+        }
+      }
+    }
+  }
+
   // The living features add up to the alternating count of the data's own simplices.
   claim if succeeds and limits.max_dimension == 3 {
     every scale: Scale {

@@ -11,7 +11,29 @@ spec fn describes(feature: Feature, bar: Bar) -> Bool {
 
 spec fn has_its_cycle(feature: Feature, nearby: Graph) -> Bool {
   feature.kind != :loop or any number, edge in nearby.edges {
-    edge.length == feature.birth and cycles.is_cycle(feature.cycle, nearby.edges, number)
+    edge.length == feature.birth
+      and cycles.is_cycle(feature.cycle, nearby.edges, number)
+      and is_hole_until(feature.death, nearby, number)
+  }
+}
+
+spec fn is_hole_until(death: Death, nearby: Graph, edge: Int) -> Bool {
+  every scale: Scale {
+    if death.is_after(scale) { has_hole(nearby, edge, nearby.edges_at(scale)) }
+  }
+}
+
+proof fn lasts_until_death(bar: Bar, nearby: Graph) {
+  require sweep.is_hole_for_life(bar, nearby)
+
+  claim bar.origin.dimension != 1 or is_hole_until(bar.death, nearby, bar.origin.number)
+
+  prove every count in 0..nearby.edges.size + 1 {
+    every fewer in 0..count + 1 {
+      if has_hole(nearby, bar.origin.number, count) { has_hole(nearby, bar.origin.number, fewer) }
+    }
+  } by {
+    had_hole_before(nearby, bar.origin.number, count, fewer)
   }
 }
 
@@ -84,6 +106,33 @@ proof fn counts_are_the_datas(barcode: Barcode, nearby: Graph, table: [List<F64>
 
   prove every scale: Scale {
     if scale >= limits.max_scale { nearby.edges_at(scale) == nearby.edges.size }
+  }
+}
+
+proof fn holes_are_the_datas(barcode: Barcode, nearby: Graph, table: [List<F64>]) {
+  spec limits = barcode.limits
+
+  require is_measured(nearby, table, limits)
+  require every feature in barcode.features { has_its_cycle(feature, nearby) }
+  require sweep.fits(nearby, limits.max_dimension, limits.max_simplices, nearby.edges.size)
+
+  claim has_holes_of(barcode, table)
+
+  items_and_edges(nearby, nearby.edges.size)
+  prove every feature in barcode.features {
+    every edge in 0..nearby.edges.size {
+      every scale: Scale {
+        if scale <= limits.max_scale
+            and cycles.is_cycle(feature.cycle, nearby.edges, edge)
+            and has_hole(nearby, edge, nearby.edges_at(scale)) {
+          rips.is_around_a_hole(table, feature.cycle, scale)
+        }
+      }
+    }
+  } by {
+    rips.hole_is_real(
+      nearby, table, limits.max_scale, limits.max_simplices, scale, edge, feature.cycle,
+    )
   }
 }
 

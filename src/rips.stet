@@ -1,9 +1,12 @@
-// Says how many simplices the data has at each scale, straight from its distances, and proves that
-// the graph of its shortest edges has the same. None of it is ever run.
+// Says what simplices and holes the data has at each scale, straight from its distances, and proves
+// that the graph of its shortest edges has the same. None of it is ever run.
 //
 // A `table` has a row for each item. For a < b, their distance is `table[a][b]`.
 
+import ./chains
 import ./cliques
+import ./cycles { is_cycle }
+import ./fence { has_hole }
 import ./graph { Graph, are_joined, is_near }
 import ./pairs { accounts_for }
 
@@ -23,6 +26,22 @@ pub spec fn size_up_to(table: [List<F64>], max_dimension: Int, scale: F64) -> In
     + simplices(table, 1, scale)
     + (if max_dimension >= 2 { simplices(table, 2, scale) } else { 0 })
     + if max_dimension >= 3 { simplices(table, 3, scale) } else { 0 }
+}
+
+// The cycle goes around a hole: no triangles that the data has at this scale fill it in.
+pub spec fn is_around_a_hole(table: [List<F64>], cycle: [Size], scale: F64) -> Bool {
+  every triangles: List<[Size; 3]> {
+    if every corners in triangles { is_triangle(table, corners, scale) } {
+      not chains.is_filled_by(cycle, triangles)
+    }
+  }
+}
+
+spec fn is_triangle(table: [List<F64>], corners: [Size; 3], scale: F64) -> Bool {
+  corners[0] < corners[1] < corners[2] < table.size
+    and are_near(table, corners[0], corners[1], scale)
+    and are_near(table, corners[1], corners[2], scale)
+    and are_near(table, corners[0], corners[2], scale)
 }
 
 spec fn are_near(table: [List<F64>], a: Int, b: Int, scale: F64) -> Bool {
@@ -93,12 +112,7 @@ pub proof fn none_is_missed(
   none_is_invented(graph, table, max_scale, max_edges, dimension, count, scale)
   unfold graph.simplices(dimension, count)
   unfold simplices(table, dimension, scale)
-  prove every b in 0..table.size {
-    every a in 0..b {
-      if are_near(table, a, b, scale) { are_joined(graph.edges, count, a, b) }
-    }
-  }
-
+  near_pairs_are_joined(graph, table, max_scale, max_edges, scale)
   items = range_list(0, table.size)
   cliques.grows(
     dimension + 1,
@@ -107,4 +121,47 @@ pub proof fn none_is_missed(
     items,
     (a, b) => are_joined(graph.edges, count, a, b),
   )
+}
+
+// A hole in the graph is one in the data, on the same condition.
+pub proof fn hole_is_real(
+  graph: Graph,
+  table: [List<F64>],
+  max_scale: F64,
+  max_edges: Int,
+  scale: F64,
+  edge: Int,
+  cycle: [Size],
+) {
+  require is_measured(graph, table, max_scale, max_edges), scale <= max_scale
+  require graph.edges_at(scale) < max_edges or table.size == 0
+  require is_cycle(cycle, graph.edges, edge), has_hole(graph, edge, graph.edges_at(scale))
+
+  claim is_around_a_hole(table, cycle, scale)
+
+  near_pairs_are_joined(graph, table, max_scale, max_edges, scale)
+  prove every triangles: List<[Size; 3]> {
+    if every corners in triangles { is_triangle(table, corners, scale) } {
+      not chains.is_filled_by(cycle, triangles)
+    }
+  } by {
+    chains.hole_is_not_filled(graph, edge, graph.edges_at(scale), cycle, triangles)
+  }
+}
+
+proof fn near_pairs_are_joined(
+  graph: Graph,
+  table: [List<F64>],
+  max_scale: F64,
+  max_edges: Int,
+  scale: F64,
+) {
+  require is_measured(graph, table, max_scale, max_edges), scale <= max_scale
+  require graph.edges_at(scale) < max_edges or table.size == 0
+
+  claim every b in 0..table.size {
+    every a in 0..b {
+      if are_near(table, a, b, scale) { are_joined(graph.edges, graph.edges_at(scale), a, b) }
+    }
+  }
 }
