@@ -103,10 +103,6 @@ proof fn counts_are_the_datas(barcode: Barcode, nearby: Graph, table: [List<F64>
   } by {
     nothing_is_lost(nearby, table, limits, scale)
   }
-
-  prove every scale: Scale {
-    if scale >= limits.max_scale { nearby.edges_at(scale) == nearby.edges.size }
-  }
 }
 
 proof fn holes_are_the_datas(barcode: Barcode, nearby: Graph, table: [List<F64>]) {

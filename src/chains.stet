@@ -17,8 +17,6 @@ pub proof fn some_cycles_are_filled(a: Size, b: Size, c: Size) {
   claim is_filled_by([a, b, c, a], [[a, b, c]])
   claim is_filled_by([0, 1, 2, 3, 0], [[0, 1, 2], [0, 2, 3]])
 
-  prove steps_of([a, b, a]) == [(a, b), (b, a)]
-  prove steps_of([a, b, c, a]) == [(a, b), (b, c), (c, a)]
   prove steps_of([0, 1, 2, 3, 0]) == [(0, 1), (1, 2), (2, 3), (3, 0)]
   prove sides_of([[0, 1, 2], [0, 2, 3]]) == [(0, 1), (1, 2), (0, 2), (0, 2), (2, 3), (0, 3)]
 }
@@ -67,7 +65,6 @@ pub proof fn hole_is_not_filled(
 
   claim not is_filled_by(cycle, triangles)
 
-  unfold has_hole(graph, edge, count)
   prove every fence: Fence {
     if fence.starts_at(edge) and fence.is_closed(graph, count) {
       not is_filled_by(cycle, triangles)
@@ -87,9 +84,7 @@ proof fn cycle_crosses_once(fence: Fence, graph: Graph, edge: Int, cycle: [Size]
   steps = steps_of(cycle)
   between_is_weight(fence, graph, edge, cycle[0], cycle[1])
   prove every i in 2..cycle.size { fence.between(graph, cycle[i - 1], cycle[i]) == 0 }
-  prove every step in steps[1..] { fence.between(graph, step.0, step.1) == 0 }
   sum_bounds(steps[1..], step => fence.between(graph, step.0, step.1), 0, 0)
-  prove steps == [steps[0]] + steps[1..]
 }
 
 proof fn triangles_cross_evenly(fence: Fence, graph: Graph, count: Int, triangles: [[Size; 3]]) {
@@ -101,8 +96,6 @@ proof fn triangles_cross_evenly(fence: Fence, graph: Graph, count: Int, triangle
 
   if triangles.last() is some(last) {
     others = triangles[..triangles.size - 1]
-    prove triangles == others + [last]
-    prove sides_of(triangles) == sides_of(others) + sides_of([last])
     prove crossings(fence, graph, sides_of([last])) % 2 == 0
     triangles_cross_evenly(fence, graph, count, others)
   }
@@ -116,14 +109,11 @@ proof fn canceling_steps_cross_evenly(fence: Fence, graph: Graph, steps: [(Size,
 
   if fence.rows.last() is some(last) {
     rest = Fence { rows: fence.rows[..fence.rows.size - 1] }
-    prove fence.rows == rest.rows + [last]
     canceling_steps_cross_evenly(rest, graph, steps)
     if graph.edges.get(last) is some(edge) {
       (a, b) = (edge.a, edge.b)
       prove crossings(fence, graph, steps)
         == crossings(rest, graph, steps) + steps.count(step => step == (a, b) or step == (b, a))
-    } else {
-      prove crossings(fence, graph, steps) == crossings(rest, graph, steps)
     }
   }
 }

@@ -155,7 +155,6 @@ pub proof fn none_without_edges(size: Int, items: [Int], joined: fn(Int, Int) ->
   if items.last() is some(last) {
     others = items[..items.size - 1]
     none_without_edges(size, others, joined)
-    prove beside(last, others, joined).size == 0
   }
 }
 

@@ -67,7 +67,6 @@ pub fn Complex.add_edge(edit self, graph: Graph) {
 
   for at, link in from_a {
     invariant @fan.all_distinct(triangle => triangle.apex)
-    invariant every triangle in @fan { has_sides(triangle, graph, graph.edges[@edge_count]) }
     invariant every triangle in @fan {
       triangle.apex < @marks.size
         and @marks[triangle.apex] is not none
@@ -82,7 +81,6 @@ pub fn Complex.add_edge(edit self, graph: Graph) {
     @fan.push(Triangle { apex: link.item, to_a: link.edge, to_b })
   }
 
-  prove graph.are_apexes(@edge_count, apexes(@fan))
   proof edge_completes(graph, @edge_count + 1, apexes(@fan), 2)
 
   for at, link in from_b {
@@ -93,8 +91,12 @@ pub fn Complex.add_edge(edit self, graph: Graph) {
     @marks[link.item] = none
   }
 
-  proof degree_grows(graph, a, @edge_count, @degrees[a])
-  proof degree_grows(graph, b, @edge_count, @degrees[b])
+  // The new edge is the next link at both of its ends.
+  proof {
+    degree_grows(graph, a, @edge_count, @degrees[a])
+    degree_grows(graph, b, @edge_count, @degrees[b])
+  }
+
   @degrees[a] += 1
   @degrees[b] += 1
   @edge_count += 1
@@ -119,8 +121,7 @@ pub fn Complex.add_tetrahedra(edit self, graph: Graph) -> Tetrahedra {
 
   var boundaries = List<[Size; 4]>(), redundant: Size = 0, joins = List<(Size, Size)>()
   for i in 0..@fan.size {
-    invariant @fan.size == corners.size
-      and every k, triangle in @fan { triangle.apex == corners[k] }
+    // Just the earlier apexes are marked.
     invariant @marks.size == graph.links.size and are_marked(@marks, corners[..i])
     invariant boundaries.size + redundant == graph.cliques_among(2, corners[..i], edge_count)
 
@@ -156,11 +157,7 @@ pub fn Complex.add_tetrahedra(edit self, graph: Graph) -> Tetrahedra {
     @sides.push(to_a)
   }
 
-  prove corners[..@fan.size] == corners
   proof edge_completes(graph, edge_count, corners, 3)
-  prove boundaries.size + redundant == graph.cliques_among(2, corners, edge_count)
-  prove boundaries.size + redundant
-    == graph.simplices(3, edge_count) - graph.simplices(3, edge_count - 1)
   for at, triangle in @fan {
     invariant every item, mark in @marks {
       mark is none or any i in at..corners.size { corners[i] == item }

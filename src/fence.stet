@@ -27,7 +27,6 @@ pub proof fn pairs_cancel(fence: Fence, long: [Size], short: [Size]) {
 
   if fence.rows.last() is some(last) {
     rest = Fence { rows: fence.rows[..fence.rows.size - 1] }
-    prove fence.rows == rest.rows + [last]
     pairs_cancel(rest, long, short)
     one_more_row(rest, fence, last, long)
     one_more_row(rest, fence, last, short)
@@ -36,7 +35,6 @@ pub proof fn pairs_cancel(fence: Fence, long: [Size], short: [Size]) {
       prove short.count(row => row == last) == short.count_of(long[at])
     } else if short.find_where(row => row == last) is some(at) {
       prove long.count(row => row == last) == long.count_of(short[at])
-      prove short.count(row => row == last) == short.count_of(short[at])
     }
   }
 }
@@ -91,8 +89,6 @@ pub proof fn had_hole_before(graph: Graph, edge: Int, count: Int, fewer: Int) {
 
   claim has_hole(graph, edge, fewer)
 
-  unfold has_hole(graph, edge, count)
-  unfold has_hole(graph, edge, fewer)
   prove every fence: Fence {
     if fence.is_closed(graph, count) { fence.is_closed(graph, fewer) }
   }

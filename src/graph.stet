@@ -46,10 +46,6 @@ pub fn Graph.new(item_count: Size, take edges: List<Edge>) -> Graph {
       }
     }
 
-    invariant every earlier in 0..number {
-      is_listed(links, edges[earlier].a, earlier) and is_listed(links, edges[earlier].b, earlier)
-    }
-
     links[edge.a].push(Link { item: edge.b, edge: number })
     links[edge.b].push(Link { item: edge.a, edge: number })
   }

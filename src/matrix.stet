@@ -67,9 +67,8 @@ pub fn Matrix.add_column(edit self, faces: [Size]) -> Size? {
 
   if faces.all(face => @rows[face] is :cleared) { return none }  // Most columns end here.
 
-  for at, face in faces {
+  for face in faces {
     invariant @is_like(old self)
-    invariant every done in faces[..at] { @is_fresh(done) }
 
     if @is_stale(face) { @refresh(face) }
   }
@@ -147,10 +146,6 @@ fn Matrix.eliminate_pivots(edit self, column: [Size]) -> List<Size> {
 
   var sum = List<Size>()
   for at, row in column {
-    invariant every found in sum {
-      @is_living(found) and any face in column { found <= face }
-    }
-
     invariant every fence: Fence {
       if every face in column { @allows_at(fence, face) } {
         fence.is_crossed(sum) == fence.is_crossed(column[..at])
@@ -181,7 +176,6 @@ fn odd_ones(sum: [Size], edit is_odd: [Bool]) -> List<Size> {
   claim every row in sum { result.count_of(row) == sum.count_of(row) % 2 }
 
   for at, row in sum {
-    invariant every done in sum[..at] { done < is_odd.size }
     invariant every other, flag in is_odd { flag == (sum[..at].count_of(other) % 2 == 1) }
 
     is_odd[row] = not is_odd[row]
@@ -189,7 +183,6 @@ fn odd_ones(sum: [Size], edit is_odd: [Bool]) -> List<Size> {
 
   var left = List<Size>()
   for at, row in sum {
-    invariant left.all_distinct(kept => kept) and every kept in left { sum.has(kept) }
     invariant every other, flag in is_odd {
       left.count_of(other) + Int(flag) == sum.count_of(other) % 2
     }

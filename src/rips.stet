@@ -82,8 +82,6 @@ pub proof fn none_is_invented(
 
   claim graph.simplices(dimension, count) <= simplices(table, dimension, scale)
 
-  unfold graph.simplices(dimension, count)
-  unfold simplices(table, dimension, scale)
   items = range_list(0, table.size)
   cliques.grows(
     dimension + 1,
@@ -110,9 +108,6 @@ pub proof fn none_is_missed(
 
   count = graph.edges_at(scale)
   none_is_invented(graph, table, max_scale, max_edges, dimension, count, scale)
-  unfold graph.simplices(dimension, count)
-  unfold simplices(table, dimension, scale)
-  near_pairs_are_joined(graph, table, max_scale, max_edges, scale)
   items = range_list(0, table.size)
   cliques.grows(
     dimension + 1,

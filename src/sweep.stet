@@ -68,7 +68,6 @@ pub fn run(graph: Graph, max_dimension: MaxDimension, max_simplices: Size) -> Hi
   spec empty = sweep.ledger
   for item in 0..graph.item_count() {
     invariant sweep.has_added(graph.edges, 0) and sweep.ledger.has_counted(empty, item, 0, 0, 0)
-
     invariant sweep.ledger.ended.is_empty()
 
     sweep.start_feature(0)

@@ -26,10 +26,7 @@ proof fn joins_are_counted(
   found = marked.map(link => Int(link.item))
   joined =
     cliques.beside(corners[i], corners[..i], (a, b) => are_joined(graph.edges, edge_count, a, b))
-  prove corners[..i + 1][..i] == corners[..i]
-  prove cliques.is_set(found) and cliques.is_set(joined)
   prove every item in found { joined.has(item) }
-  prove every item in joined { found.has(item) }
   pigeonhole(found, item => item, joined)
   pigeonhole(joined, item => item, found)
 }

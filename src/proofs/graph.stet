@@ -37,8 +37,6 @@ pub proof fn edge_completes(graph: Graph, count: Int, apexes: [Int], dimension: 
   edge = count - 1
   items = range_list(0, graph.links.size)
   prove every item in 0..graph.links.size { items[item] == item and items.has(item) }
-  unfold graph.simplices(dimension, count)
-  unfold graph.simplices(dimension, edge)
   cliques.one_more_edge(
     dimension + 1,
     items,
@@ -56,7 +54,6 @@ pub proof fn starts_empty(graph: Graph, dimension: Int) {
   claim graph.simplices(dimension, 0) == 0
 
   count = 0
-  unfold graph.simplices(dimension, count)
   cliques.none_without_edges(
     dimension + 1,
     range_list(0, graph.links.size),
@@ -70,7 +67,6 @@ pub proof fn items_and_edges(graph: Graph, count: Int) {
 
   claim graph.simplices(0, count) == graph.links.size and graph.simplices(1, count) == count
 
-  unfold graph.simplices(0, count)
   if count == 0 {
     starts_empty(graph, 1)
   } else {

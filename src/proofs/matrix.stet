@@ -27,7 +27,6 @@ proof fn allows_so_far(matrix: Matrix, start: Int, end: Int) {
   before = if last == start { Fence { rows: [] } } else { matrix.fence_from(start, last) }
   if last > start { allows_so_far(matrix, start, last) }
   prove before.weight(last) == 0
-  prove after.rows == before.rows or after.rows == before.rows + [last]
   prove every row in 0..end {
     if matrix.rows[row] is :pivot and matrix.tails.get(row) is some(tail) {
       after.crossings(tail) == before.crossings(tail)
@@ -35,10 +34,6 @@ proof fn allows_so_far(matrix: Matrix, start: Int, end: Int) {
   } by {
     if after.rows != before.rows { one_more_row(before, after, last, matrix.tails[row]) }
   }
-
-  prove every row in 0..last { matrix.allows_at(before, row) }
-  prove every row in 0..last { matrix.allows_at(after, row) }
-  prove matrix.allows_at(after, last)
 }
 
 pub proof fn allows_own_fence(matrix: Matrix, row: Int) {

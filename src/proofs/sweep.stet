@@ -59,7 +59,6 @@ proof fn counts_follow(before: Ledger, after: Ledger, graph: Graph, number: Int)
   claim has_counts_of(after, graph, number + 1)
 
   items_and_edges(graph, number)
-  items_and_edges(graph, number + 1)
 }
 
 // No triangle of the first `count` edges crosses a fence that the loops' matrix allows, and the
@@ -86,8 +85,5 @@ proof fn living_loops_are_holes(swept: Sweep, graph: Graph, count: Int) {
     if origin.dimension == 1 { has_hole(graph, origin.number, count) }
   } by {
     allows_own_fence(swept.matrices[1], origin.number)
-    witness = swept.matrices[1].fence_from(origin.number, swept.matrices[1].row_count())
-    prove witness.starts_at(origin.number) and witness.is_closed(graph, count)
-    unfold has_hole(graph, origin.number, count)
   }
 }
