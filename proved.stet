@@ -55,3 +55,20 @@ pub fn find_in(table: List<List<F64>>, limits: Limits) -> Barcode {
 
   holes.find(List.filled_by(table.size, item => item), (a, b) => table[a][b], limits)
 }
+
+pub data NoDistance { code: Int }
+
+// This has `find`'s own claims proved for any distance function, including one that can fail.
+pub fn find_by(
+  items: [Int],
+  distance: fn(Int, Int) -> F64 fails NoDistance,
+  limits: Limits,
+) -> Barcode {
+  claim if succeeds {
+    every b in 0..items.size {
+      every a in 0..b { distance(items[a], items[b]) succeeds }
+    }
+  }
+
+  holes.find(items, distance, limits)
+}
