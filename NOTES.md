@@ -16,10 +16,12 @@
 1. The features are the ones that my data really has, with the right birth and death scales.
 2. At every scale, the alternating count of living features, leftovers included, equals the
    alternating count of simplices built.
-3. Each example loop is closed, and uses only edges present at its birth.
+3. Each example loop is closed, and uses only edges present at its birth. It goes around a real hole
+   for as long as its loop is alive.
 4. A feature is marked as open-ended exactly when it's still alive at the scale limit.
 5. The noise threshold keeps every feature that's known to outlast it, and no other.
-6. I get the whole answer within my limits, or a failure that says why. I never get part of one.
+6. I get the whole answer within my limits, or a failure that says why. I never get part of one,
+   and good data that's within my limits is never refused.
 
 ## Other rules
 - Edges of equal length are added in the order of their items' positions. That can decide which
@@ -27,3 +29,7 @@
 - A feature that would be born and die at the same scale isn't listed, so copies of an item make one
   cluster from the start.
 - Counts at a scale past the limit are those at the limit.
+- A feature's lifetime is its death less its birth, as floats subtract, so one that's within a
+  rounding of the noise threshold may fall on either side.
+- If there are more items than `max_simplices`, that's reported before any distance is measured.
+  Otherwise a bad distance is reported first, even if the data is also too large.
