@@ -72,3 +72,10 @@ pub fn find_by(
 
   holes.find(items, distance, limits)
 }
+
+// Claims can't describe a distance function that has side effects, as one with a cache does. But
+// its caller's release still has to prove each `proved require` in the package. This one may give
+// any answer, or fail, on each call, so it checks that none of those rests on what it returns.
+pub fn find_with_state(items: [Int], edit answers: List<F64>, limits: Limits) -> Barcode {
+  holes.find(items, (_, _) => answers.pop() else fail NoDistance { code: 0 }, limits)
+}
