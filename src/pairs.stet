@@ -20,13 +20,16 @@ pub fn measure<E>(
   max_edges: Size,
   distance: fn(Size, Size) -> F64 fails E,
 ) -> List<Edge> fails E | BadDistance {
+  // A claim or an invariant that calls `distance` says nothing if that has side effects. So these
+  // facts, which a `proved require` needs for every caller, are kept apart from those that do.
   claim if succeeds { is_by_length(result) and is_simple(result, item_count) }
+  claim if succeeds {
+    every edge in result { is_near(edge.length, max_scale) }
+  }
 
   claim if succeeds {
     every edge in result {
-      is_near(edge.length, max_scale)
-        and distance(edge.a, edge.b) returns length
-        and length == edge.length
+      distance(edge.a, edge.b) returns length and length == edge.length
     }
   }
 
@@ -55,11 +58,9 @@ pub fn measure<E>(
   var nearest = Nearest { max_scale, max_edges, cutoff: min(max_scale, F64.max_value()) }
   for a in 0..item_count {
     invariant nearest.max_scale == max_scale and nearest.max_edges == max_edges
+    invariant every edge in nearest.edges { edge.a < a and edge.a < edge.b < item_count }
     invariant every edge in nearest.edges {
-      edge.a < a
-        and edge.a < edge.b < item_count
-        and distance(edge.a, edge.b) returns known
-        and known == edge.length
+      distance(edge.a, edge.b) returns known and known == edge.length
     }
 
     invariant every second in 0..item_count {
@@ -71,10 +72,11 @@ pub fn measure<E>(
     for b in a + 1..item_count {
       invariant nearest.max_scale == max_scale and nearest.max_edges == max_edges
       invariant every edge in nearest.edges {
-        (edge.a < a or (edge.a == a and edge.b < b))
-          and edge.a < edge.b < item_count
-          and distance(edge.a, edge.b) returns known
-          and known == edge.length
+        (edge.a < a or (edge.a == a and edge.b < b)) and edge.a < edge.b < item_count
+      }
+
+      invariant every edge in nearest.edges {
+        distance(edge.a, edge.b) returns known and known == edge.length
       }
 
       invariant every second in 0..item_count {

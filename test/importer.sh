@@ -29,4 +29,4 @@ fn main() {
 STET
 
 stet release
-test "$(out/importer)" = "2 clusters, 3 words counted"
+test "$(out/main)" = "2 clusters, 3 words counted"
