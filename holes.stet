@@ -71,10 +71,11 @@ pub type Barcode {
   pub readonly limits: Limits,
   steps: List<Step>,
 }
-  // A feature is open-ended just if it's alive at the scale limit, and any other dies after its
-  // birth.
+  // A feature is born by the scale limit. It's open-ended just if it's alive at that limit, and any
+  // other dies after its birth.
   claim every feature in @features {
-    (feature.death is :open_ended) == feature.is_alive_at(@limits.max_scale)
+    feature.birth <= @limits.max_scale
+      and (feature.death is :open_ended) == feature.is_alive_at(@limits.max_scale)
       and feature.is_alive_at(feature.birth)
   }
   // At every scale, the alternating count of living features equals that of the simplices built.
