@@ -177,7 +177,10 @@ fn Complex.find_triangle(self, graph: Graph, edges: [Size; 3]) -> Size {
     else panic("two edges meet at each corner of a triangle")
 
   from = @first_triangle[last]
-  from + @sides[from..@first_triangle[last + 1]].partition_point(side => side < to_a)
+  sides = @sides[from..@first_triangle[last + 1]]
+  at = sides.partition_point(side => side < to_a)
+  if sides[at] != to_a { panic("a tetrahedron's faces are built before it") }
+  from + at
 }
 
 // The claims above are written in these terms.
