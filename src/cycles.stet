@@ -1,8 +1,9 @@
 // Finds an example cycle for a loop.
 //
-// Two cycles that are closed by the same edge differ only by older loops, so any of them shows the
-// loop that the edge started. A reduced column would give one that can wander, or be in several
-// pieces. This gives a single ring with as few edges as possible.
+// Two cycles that are closed by the same edge differ only by older loops, so any of them is a hole
+// for as long as the loop that the edge started is alive. A reduced column would give one that's
+// also filled in at the loop's death, but it can wander, or be in several pieces. This gives a
+// single ring with as few edges as possible, which may outlive its loop.
 
 import ./graph { Edge, Graph, are_joined }
 
