@@ -176,6 +176,7 @@ fn odd_ones(sum: [Size], edit is_odd: [Bool]) -> List<Size> {
   claim every row in sum { result.count_of(row) == sum.count_of(row) % 2 }
 
   for at, row in sum {
+    // The prover can find this itself, but it says what the flags mean.
     invariant every other, flag in is_odd { flag == (sum[..at].count_of(other) % 2 == 1) }
 
     is_odd[row] = not is_odd[row]
