@@ -1,27 +1,7 @@
 # Notes
 
 ## Open questions about the spec
-- **Clusters, loops and voids alone can't balance the alternating count.** Five items that are all
-  joined make 5 - 10 + 10 - 5 = 0, yet have one cluster, no loop and no void. The fifth tetrahedron
-  fills nothing, and starts a feature of dimension 3 that only a simplex of five items could end.
-  Such *leftovers* are counted at every scale, so the rule holds exactly. They aren't listed as
-  features, since there are millions and they come from where the building stops, not from the data.
-- **What is the limit on "size"?** It's taken as the number of simplices. The other reading, the
-  largest simplex to build, is offered too. Going over the number fails, and doesn't cut the answer
-  short.
-- **Does an open-ended feature always outlast the noise threshold?** Here it only does once it has
-  been seen to, since one that's born just under the scale limit may well be noise. So a threshold
-  above `max_scale` keeps nothing, not even the one cluster that can never die.
-- **Must a loop's example cycle be filled in when that loop dies?** The spec asks only that it's
-  closed and present at the birth, so it's the shortest ring that the birth's edge closes. Say that
-  an edge of length 2 splits a ring of seven into a square and a pentagon, which are filled at 9 and
-  at 3. The loop from 2 to 3 is then shown by the square. The alternative is a cycle that's filled
-  at the death, but that can need several separate rings, so `cycle` would become a list of them.
-- **Should a lifetime be compared with the noise threshold exactly?** It's the death less the birth,
-  as floats subtract, so one within a rounding of the threshold may fall on either side. With a
-  threshold of 0.4 - 0.1, a loop from 0.1 to 0.4000000000000001 is kept at a scale limit of 0.4, and
-  dropped at a larger one. An exact comparison would mend that, but would have a loop from 0.3 to
-  0.8 outlast 0.5.
+None.
 
 ## Rules that must always hold
 1. The features are the ones that my data really has, with the right birth and death scales.
@@ -33,12 +13,36 @@
 5. The noise threshold keeps every feature that's known to outlast it, and no other.
 6. I get the whole answer within my limits, or a failure that says why. I never get part of one,
    and good data that's within my limits is never refused.
+7. A loop's or void's outline is closed, and uses only what is present at its birth. It is never
+   filled in while the feature is alive, and is filled in at its death.
+8. Living features show different holes: at any scale within the limit, no selection of the living
+   loops' outlines, or of the living voids', adds up to something filled in.
+9. Two items share a group exactly when edges present at that scale connect them, and there are as
+   many groups as living clusters.
 
 ## Other rules
+- Leftovers are the alternating count's last term. They're counted, and not listed as features.
+- Size is the number of simplices. Outlines and groups don't count against it.
+- An open-ended feature outlasts the threshold only once it's seen to, even the last cluster. So a
+  threshold above `max_scale` keeps nothing.
+- An example cycle is one ring, and may outlive its loop.
+- A lifetime is the death less the birth, with ordinary rounding.
 - Edges of equal length are added in the order of their items' positions. That can decide which
-  example cycle a loop gets, but never a birth or a death.
+  example cycle or outline a loop or void gets, but never a birth or a death.
 - A feature that would be born and die at the same scale isn't listed, so copies of an item make one
   cluster from the start.
-- Counts at a scale past the limit are those at the limit.
+- Counts and groups at a scale past the limit are those at the limit. Below 0, or at NaN, there are
+  no groups.
 - If there are more items than `max_simplices`, that's reported before any distance is measured.
   Otherwise a bad distance is reported first, even if the data is also too large.
+- Each feature has its own outline, which is the same whichever others are picked.
+- A cluster's outline is its members: those connected at the scale limit if it's open-ended, and
+  otherwise by edges strictly shorter than its death. Where several merge at one scale, the one with
+  the most members lives on, or on a tie the one with the earliest item. Clusters with the same
+  death, and open-ended ones, are listed in order of their first members.
+- A loop's outline is one or more rings, with no edge used twice. It's just the example cycle if the
+  loop is open-ended, or that cycle is filled in at its death.
+- A void's outline is a shell of triangles, in ascending order with no repeats.
+- Outlines and groups measure no pair again, and don't slow a program that doesn't ask for them. On
+  300 points of a sphere or 1,000 of a torus, finding the features and outlining the few that last
+  takes at most three times as long as finding them alone.
