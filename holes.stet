@@ -6,6 +6,7 @@ pub module
 
 part proofs/holes
 
+import ./src/clusters
 import ./src/cycles
 import ./src/fence { had_hole_before, has_hole }
 import ./src/graph { Graph, items_and_edges }
@@ -70,6 +71,9 @@ pub type Barcode {
   pub readonly features: List<Feature>,
   pub readonly limits: Limits,
   steps: List<Step>,
+  // Outlines and groups are worked out from this when they're asked for. It's frozen so that
+  // copying a barcode doesn't copy it.
+  nearby: Frozen<Graph>,
 }
   // A feature is born by the scale limit. It's open-ended just if it's alive at that limit, and any
   // other dies after its birth.
@@ -164,7 +168,7 @@ pub fn find<Item: Any, E>(
   barcode_of(Graph.new(items.size, edges), limits)
 }
 
-fn barcode_of(nearby: Graph, limits: Limits) -> Barcode {
+fn barcode_of(take nearby: Graph, limits: Limits) -> Barcode {
   proved require nearby.is_within(limits.max_scale)
 
   claim if succeeds { identical(result.limits, limits) }
@@ -207,7 +211,7 @@ fn barcode_of(nearby: Graph, limits: Limits) -> Barcode {
     weigh_steps(history.steps, limits.max_dimension, scale)
   }
 
-  Barcode { features, limits, steps: history.steps }
+  Barcode { features, limits, steps: history.steps, nearby: Frozen.of(nearby) }
 }
 
 fn feature_of(nearby: Graph, bar: Bar) -> Feature {
@@ -254,6 +258,11 @@ pub fn Barcode.outlasting(self, threshold: Scale) -> List<Feature> {
     // It's alive at the limit, so it lives for longer than this.
     :open_ended => @limits.max_scale - feature.birth >= threshold
   })
+}
+
+// The members of each cluster that's alive at a scale, ascending, in order of their first members.
+pub fn Barcode.groups(self, scale: F64) -> List<List<Size>> {
+  if scale >= 0.0 { clusters.groups_at(@nearby.value, scale) } else { [] }
 }
 
 // The number of features of one kind that are alive at a scale, which is its Betti number.

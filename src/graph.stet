@@ -55,6 +55,13 @@ pub fn Graph.new(item_count: Size, take edges: List<Edge>) -> Graph {
 
 pub fn Graph.item_count(self) -> Size { @links.size }
 
+// How many edges are present at a scale. They're the first ones.
+pub fn Graph.count_edges(self, scale: F64) -> Size {
+  claim result == @edges_at(scale)
+
+  @edges.partition_point(edge => edge.length <= scale)
+}
+
 // The links that an item had just before this edge was added.
 pub fn Graph.links_before(self, item: Size, edge: Size) -> [Link] {
   require edge < @edges.size

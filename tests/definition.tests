@@ -14,6 +14,7 @@ fn compare(model: Model, max_scale: Int, max_dimension: MaxDimension) -> Barcode
   scales = numbers(max_scale + 1).map(n => F64(n))
   for at, scale in scales {
     check_counts(model, barcode, scale)
+    check_groups(model, barcode, scale)
     check_cycles_are_distinct_holes(model, barcode, scale)
     for later in scales[at..] { check_survivors(model, barcode, scale, later) }
   }
@@ -52,6 +53,11 @@ fn check_counts(model: Model, barcode: Barcode, scale: F64) {
   var alive = Kind.all.map(kind => barcode.count_alive(kind, scale)) + [0]
   alive[highest] += barcode.count_leftovers(scale)
   expect alive[0] - alive[1] + alive[2] - alive[3] == built[0] - built[1] + built[2] - built[3]
+}
+
+fn check_groups(model: Model, barcode: Barcode, scale: F64) {
+  expect barcode.groups(scale) == model.groups(length => length <= scale)
+  expect barcode.groups(scale).size == barcode.count_alive(:cluster, scale)
 }
 
 fn check_cycle(model: Model, feature: Feature) {

@@ -61,6 +61,24 @@ pub fn Model.surviving(self, dimension: Int, from: F64, to: F64) -> Int {
   cycles - (all - rank(boundaries))
 }
 
+// The items that chains of near pairs connect, ascending, in order of their first members.
+pub fn Model.groups(self, is_near: fn(F64) -> Bool) -> List<List<Size>> {
+  var groups = List<List<Size>>()
+  for first in 0..@distances.size {
+    if groups.any(group => group.has(first)) { continue }
+    var group: List<Size> = [first]
+    for _ in @distances {
+      for item, row in @distances {
+        if group.any(member => is_near(row[member])) { _ = group.push_unique(item) }
+      }
+    }
+
+    groups.push(group.sorted())
+  }
+
+  groups
+}
+
 pub fn rank(take chains: List<BitSet>) -> Int {
   var found = 0
   while chains.pop() is some(chain) {
