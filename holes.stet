@@ -65,6 +65,11 @@ pub fn Feature.is_alive_at(self, scale: F64) -> Bool {
   @birth <= scale and @death.is_after(scale)
 }
 
+// Where a feature is. Items are given by their positions.
+pub type Outline =
+  // A cluster's members, ascending.
+  | members(List<Size>)
+
 // What `find` found. Nothing is built past `limits.max_scale`, so counts stop changing there.
 pub type Barcode {
   // Clusters, then loops, then voids, each in order of birth and then of death.
@@ -253,11 +258,45 @@ pub fn Barcode.outlasting(self, threshold: Scale) -> List<Feature> {
     }
   }
 
-  @features.filter(feature => match feature.death {
-    :at(death) => death - feature.birth > threshold
+  @features.filter(feature => feature.outlasts(threshold, @limits.max_scale))
+}
+
+// Where the features that `outlasting` gives are in `features`, ascending, to pass to `outlines`.
+pub fn Barcode.positions_outlasting(self, threshold: Scale) -> List<Size> {
+  claim every j in 0..result.size {
+    result[j] < @features.size and every i in 0..j { result[i] < result[j] }
+  }
+
+  claim every position, feature in @features {
+    result.has(position) == is_known_to_outlast(feature, threshold, @limits.max_scale)
+  }
+
+  var positions = List<Size>()
+  for position, feature in @features {
+    if feature.outlasts(threshold, @limits.max_scale) { positions.push(position) }
+  }
+
+  positions
+}
+
+fn Feature.outlasts(self, threshold: Scale, max_scale: Scale) -> Bool {
+  match @death {
+    :at(death) => death - @birth > threshold
     // It's alive at the limit, so it lives for longer than this.
-    :open_ended => @limits.max_scale - feature.birth >= threshold
-  })
+    :open_ended => max_scale - @birth >= threshold
+  }
+}
+
+// The outline of the feature at each of these positions in `features`. They're picked by position
+// because two features can be equal, and yet be in different places.
+pub fn Barcode.outlines(self, positions: [Size]) -> List<Outline> {
+  require every position in positions {
+    position < @features.size and @features[position].kind == :cluster
+  }
+
+  // The clusters are the first features.
+  members = clusters.members_of_each(@nearby.value)
+  positions.map(position => :members(members[position]))
 }
 
 // The members of each cluster that's alive at a scale, ascending, in order of their first members.

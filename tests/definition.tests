@@ -1,5 +1,5 @@
 import bitset { BitSet }
-import holes { Barcode, Feature, Kind, Limits, MaxDimension }
+import holes { Barcode, Death, Feature, Kind, Limits, MaxDimension, Outline }
 import ./model { Model, rank }
 import ./shapes { numbers, plenty }
 
@@ -19,6 +19,7 @@ fn compare(model: Model, max_scale: Int, max_dimension: MaxDimension) -> Barcode
     for later in scales[at..] { check_survivors(model, barcode, scale, later) }
   }
 
+  check_members(model, barcode, scales)
   for feature in barcode.features {
     expect feature.kind.dimension < max_dimension and scales.has(feature.birth)
     if feature.death is :at(death) { expect scales.has(death) and feature.birth < death }
@@ -58,6 +59,21 @@ fn check_counts(model: Model, barcode: Barcode, scale: F64) {
 fn check_groups(model: Model, barcode: Barcode, scale: F64) {
   expect barcode.groups(scale) == model.groups(length => length <= scale)
   expect barcode.groups(scale).size == barcode.count_alive(:cluster, scale)
+}
+
+fn check_members(model: Model, barcode: Barcode, scales: [F64]) {
+  var expected = List<(Outline, Death)>()
+  for scale in scales[1..] {
+    for group in model.dying(scale) { expected.push((:members(group), :at(scale))) }
+  }
+
+  for group in model.groups(length => length <= barcode.limits.max_scale) {
+    expected.push((:members(group), :open_ended))
+  }
+
+  count = barcode.features.count(feature => feature.kind == :cluster)
+  outlines = barcode.outlines(List.filled_by(count, at => at))
+  expect List.filled_by(count, at => (outlines[at], barcode.features[at].death)) == expected
 }
 
 fn check_cycle(model: Model, feature: Feature) {

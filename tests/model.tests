@@ -79,6 +79,16 @@ pub fn Model.groups(self, is_near: fn(F64) -> Bool) -> List<List<Size>> {
   groups
 }
 
+// The clusters that die at a scale: all but the best of those that its edges merge into one.
+pub fn Model.dying(self, scale: F64) -> List<List<Size>> {
+  before = @groups(length => length < scale)
+  after = @groups(length => length <= scale)
+  before.filter(group => before.any(rival => {
+    after.any(merged => merged.has(group[0]) and merged.has(rival[0]))
+      and (rival.size > group.size or (rival.size == group.size and rival[0] < group[0]))
+  }))
+}
+
 pub fn rank(take chains: List<BitSet>) -> Int {
   var found = 0
   while chains.pop() is some(chain) {

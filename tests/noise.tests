@@ -5,9 +5,10 @@ import ./model { Model }
 import ./shapes { Point, distance, numbers, plenty, rectangle }
 
 fn lasting_kinds(points: [Point], max_scale: Scale, threshold: Scale) -> List<Kind> {
-  holes.find(points, distance, Limits { max_scale, max_simplices: plenty })
-    .outlasting(threshold)
-    .map(f => f.kind)
+  barcode = holes.find(points, distance, Limits { max_scale, max_simplices: plenty })
+  lasting = barcode.outlasting(threshold)
+  expect barcode.positions_outlasting(threshold).map(at => barcode.features[at]) == lasting
+  lasting.map(f => f.kind)
 }
 
 // The rectangle's clusters die at 3, 3 and 4, and its loop lives from 4 to 5.

@@ -1,4 +1,6 @@
-// Data that several of the test files use.
+// Data and helpers that several of the test files use.
+
+import holes { Barcode, Outline }
 
 // A size limit that no test reaches.
 pub const plenty = 10_000_000
@@ -31,3 +33,7 @@ pub fn numbers(count: Size) -> List<Int> { List.filled_by(count, n => n) }
 
 // How many steps apart two places are, on a ring of this many.
 pub fn around(count: Int, a: Int, b: Int) -> F64 { F64(min((a - b).abs(), count - (a - b).abs())) }
+
+pub fn every_outline(barcode: Barcode) -> List<Outline> {
+  barcode.outlines(List.filled_by(barcode.features.size, position => position))
+}
