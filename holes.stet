@@ -10,7 +10,8 @@ import ./src/clusters
 import ./src/cycles
 import ./src/fence { had_hole_before, has_hole }
 import ./src/graph { Graph, items_and_edges }
-import ./src/ledger { Bar, Step, built_by }
+import ./src/ledger { Bar, History, Step, built_by }
+import ./src/outlines
 import ./src/pairs
 import ./src/rips
 import ./src/sweep
@@ -26,6 +27,9 @@ pub type Dimension = ledger.Dimension
 
 // 1, 2 or 3.
 pub type MaxDimension = ledger.MaxDimension
+
+// Where a feature is: a cluster's `:members(items)` or a loop's `:rings(cycles)`.
+pub type Outline = outlines.Outline
 
 // The distance function returned NaN or a negative number.
 pub type BadDistance = pairs.BadDistance
@@ -65,20 +69,16 @@ pub fn Feature.is_alive_at(self, scale: F64) -> Bool {
   @birth <= scale and @death.is_after(scale)
 }
 
-// Where a feature is. Items are given by their positions.
-pub type Outline =
-  // A cluster's members, ascending.
-  | members(List<Size>)
-
 // What `find` found. Nothing is built past `limits.max_scale`, so counts stop changing there.
 pub type Barcode {
   // Clusters, then loops, then voids, each in order of birth and then of death.
   pub readonly features: List<Feature>,
   pub readonly limits: Limits,
   steps: List<Step>,
-  // Outlines and groups are worked out from this when they're asked for. It's frozen so that
-  // copying a barcode doesn't copy it.
+  // Outlines and groups are worked out from these when they're asked for. There's a bar for each
+  // feature, in the same order. They're frozen so that copying a barcode doesn't copy them.
   nearby: Frozen<Graph>,
+  bars: Frozen<List<Bar>>,
 }
   // A feature is born by the scale limit. It's open-ended just if it's alive at that limit, and any
   // other dies after its birth.
@@ -202,21 +202,19 @@ fn barcode_of(take nearby: Graph, limits: Limits) -> Barcode {
     }
   }
 
-  history = sweep.run(nearby, limits.max_dimension, limits.max_simplices)
-  var features = history.bars.map(bar => feature_of(nearby, bar))
-  spec unsorted = features
+  History { bars: unsorted, steps } = sweep.run(nearby, limits.max_dimension, limits.max_simplices)
 
   // The bars come in order of death, which a stable sort keeps.
-  features.sort_by(feature => (feature.kind.dimension, feature.birth))
-  prove every scale: F64 {
-    counts_agree(features, history.steps, limits.max_dimension, scale)
-  } by {
-    weigh_bars(history.bars, unsorted, scale)
+  var bars = unsorted
+  bars.sort_by(bar => (bar.origin.dimension, bar.birth))
+  features = bars.map(bar => feature_of(nearby, bar))
+  prove every scale: F64 { counts_agree(features, steps, limits.max_dimension, scale) } by {
+    weigh_bars(bars, features, scale)
     weigh_features(features, scale)
-    weigh_steps(history.steps, limits.max_dimension, scale)
+    weigh_steps(steps, limits.max_dimension, scale)
   }
 
-  Barcode { features, limits, steps: history.steps, nearby: Frozen.of(nearby) }
+  Barcode { features, limits, steps, nearby: Frozen.of(nearby), bars: Frozen.of(bars) }
 }
 
 fn feature_of(nearby: Graph, bar: Bar) -> Feature {
@@ -291,12 +289,10 @@ fn Feature.outlasts(self, threshold: Scale, max_scale: Scale) -> Bool {
 // because two features can be equal, and yet be in different places.
 pub fn Barcode.outlines(self, positions: [Size]) -> List<Outline> {
   require every position in positions {
-    position < @features.size and @features[position].kind == :cluster
+    position < @features.size and @features[position].kind != :void
   }
 
-  // The clusters are the first features.
-  members = clusters.members_of_each(@nearby.value)
-  positions.map(position => :members(members[position]))
+  outlines.find(@nearby.value, @bars.value, @features.map(feature => feature.cycle[..]), positions)
 }
 
 // The members of each cluster that's alive at a scale, ascending, in order of their first members.

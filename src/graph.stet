@@ -62,6 +62,14 @@ pub fn Graph.count_edges(self, scale: F64) -> Size {
   @edges.partition_point(edge => edge.length <= scale)
 }
 
+// The numbers of the edges that a path takes from each of its items to the next.
+pub fn Graph.edges_along(self, path: [Size]) -> List<Size> {
+  List.filled_by(path.size - 1, at => {
+    @links[path[at]].first_where(link => link.item == path[at + 1])?.edge
+      else panic("a path only takes the graph's edges")
+  })
+}
+
 // The links that an item had just before this edge was added.
 pub fn Graph.links_before(self, item: Size, edge: Size) -> [Link] {
   require edge < @edges.size

@@ -67,13 +67,7 @@ pub fn Matrix.add_column(edit self, faces: [Size]) -> Size? {
 
   if faces.all(face => @rows[face] is :cleared) { return none }  // Most columns end here.
 
-  for face in faces {
-    invariant @is_like(old self)
-
-    if @is_stale(face) { @refresh(face) }
-  }
-
-  var column = @eliminate_pivots(faces)
+  var column = @reduce(faces)
   pivot = column.swap_remove(try column.find_max_by(row => row))
   if column.is_empty() {
     @rows[pivot] = :cleared
@@ -83,6 +77,18 @@ pub fn Matrix.add_column(edit self, faces: [Size]) -> Size? {
   }
 
   pivot
+}
+
+// Returns the living rows that are left of a column once the others have been added to it, without
+// keeping it. There's only one such set of rows, however far the tails have been reduced.
+pub fn Matrix.reduce(edit self, faces: [Size]) -> List<Size> {
+  for face in faces {
+    invariant @is_like(old self)
+
+    if @is_stale(face) { @refresh(face) }
+  }
+
+  @eliminate_pivots(faces)
 }
 
 // Whether this is a pivot whose tail has a row that's no longer living.

@@ -1,7 +1,9 @@
 import bitset { BitSet }
 import holes { Barcode, Death, Feature, Kind, Limits, MaxDimension, Outline }
 import ./model { Model, rank }
+import ./outlines { check_outlines }
 import ./shapes { numbers, plenty }
+import ./textbook { simplices_of }
 
 // With so few lengths, most edges tie with others.
 type Length = Int where 0 <= it <= 5
@@ -20,6 +22,7 @@ fn compare(model: Model, max_scale: Int, max_dimension: MaxDimension) -> Barcode
   }
 
   check_members(model, barcode, scales)
+  check_outlines(simplices_of(model.distances, limits.max_scale), barcode)
   for feature in barcode.features {
     expect feature.kind.dimension < max_dimension and scales.has(feature.birth)
     if feature.death is :at(death) { expect scales.has(death) and feature.birth < death }

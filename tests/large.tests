@@ -3,6 +3,7 @@
 
 import holes { Barcode, Death, Limits }
 import random
+import ./outlines { check_outlines }
 import ./shapes { Point, around, distance, numbers }
 import ./textbook { Life, lives_of, simplices_of }
 
@@ -31,7 +32,8 @@ fn lives_in(barcode: Barcode) -> List<Life> {
   })
 }
 
-// Compares every birth, death and count with the textbook's, and returns the features.
+// Compares every birth, death and count with the textbook's, checks the outlines, and returns the
+// features.
 pub fn compare(distances: [List<F64>], max_scale: F64) -> List<Life> {
   simplices = simplices_of(distances, max_scale)
   lives = lives_of(simplices)
@@ -39,6 +41,7 @@ pub fn compare(distances: [List<F64>], max_scale: F64) -> List<Life> {
     limits = Limits { max_scale, max_simplices: no_limit, max_dimension }
     barcode = holes.find(numbers(distances.size), (a, b) => distances[a][b], limits)
     expect lives_in(barcode) == lives.filter(life => life.dimension < max_dimension)
+    if max_dimension == 3 { check_outlines(simplices, barcode) }
     for dimension in 0..=max_dimension {
       for scale in [0.0, max_scale / 2.0, max_scale] {
         expect barcode.count_simplices(dimension, scale)
