@@ -28,7 +28,7 @@ pub type Dimension = ledger.Dimension
 // 1, 2 or 3.
 pub type MaxDimension = ledger.MaxDimension
 
-// Where a feature is: a cluster's `:members(items)` or a loop's `:rings(cycles)`.
+// A cluster's `:members(items)`, a loop's `:rings(cycles)` or a void's `:shell(triangles)`.
 pub type Outline = outlines.Outline
 
 // The distance function returned NaN or a negative number.
@@ -288,9 +288,7 @@ fn Feature.outlasts(self, threshold: Scale, max_scale: Scale) -> Bool {
 // The outline of the feature at each of these positions in `features`. They're picked by position
 // because two features can be equal, and yet be in different places.
 pub fn Barcode.outlines(self, positions: [Size]) -> List<Outline> {
-  require every position in positions {
-    position < @features.size and @features[position].kind != :void
-  }
+  require every position in positions { position < @features.size }
 
   outlines.find(@nearby.value, @bars.value, @features.map(feature => feature.cycle[..]), positions)
 }

@@ -7,7 +7,7 @@
 import ./clusters
 import ./graph { Graph }
 import ./ledger { Bar }
-import ./replay { Replay }
+import ./replay { Needs, Replay }
 import ./rings
 
 // Where a feature is. Items are given by their positions.
@@ -16,6 +16,8 @@ pub type Outline =
   | members(List<Size>)
   // A loop's rings, each with its first item repeated at the end. No edge is used twice.
   | rings(List<List<Size>>)
+  // A void's triangles, ascending, each with its items ascending. Each edge is in an even number.
+  | shell(List<[Size; 3]>)
 
 // `bars` and `cycles` have each feature's life and example cycle, in the order of the features.
 pub fn find(graph: Graph, bars: [Bar], cycles: [[Size]], positions: [Size]) -> List<Outline> {
@@ -27,20 +29,44 @@ pub fn find(graph: Graph, bars: [Bar], cycles: [[Size]], positions: [Size]) -> L
   has_clusters = positions.any(position => bars[position].origin.dimension == 0)
   members = if has_clusters { clusters.members_of_each(graph) } else { [] }
 
-  var replay = Replay.new(graph), found = Map<Size, Outline>()
+  var replay = Replay.new(graph, needs_of(graph, bars, positions)), found = Map<Size, Outline>()
   for position in positions.sorted_by(position => settled_at(bars[position])) {
-    bar = bars[position]
-    found[position] = if bar.origin.dimension == 0 {
-      :members(members[position])  // The clusters are the first features.
-    } else if bar.death is :at(death) {
-      replay.advance(graph, death)
-      :rings(filled_rings(edit replay, graph, cycles[position], cycle_from))
-    } else {
-      :rings([cycles[position]])
+    Bar { origin, birth, death } = bars[position]
+    found[position] = match (origin.dimension, death) {
+      (0, _) => :members(members[position])  // The clusters are the first features.
+      (1, :open_ended) => :rings([cycles[position]])
+      (1, :at(scale)) => {
+        replay.advance(graph, scale)
+        :rings(filled_rings(edit replay, graph, cycles[position], cycle_from))
+      }
+      (_, :open_ended) => {
+        replay.advance(graph, birth)
+        :shell(replay.shell_of([origin.number]))
+      }
+      (_, :at(scale)) => {
+        replay.advance(graph, scale)
+        older = replay.voids_in(origin.number)
+        :shell(replay.shell_of([origin.number] + older))
+      }
     }
   }
 
   positions.map(position => found[position])
+}
+
+fn needs_of(graph: Graph, bars: [Bar], positions: [Size]) -> Needs {
+  origins = Set.of(bars.filter(bar => bar.origin.dimension == 2).map(bar => bar.origin.number))
+  var needs = Needs { edges_for_shells: 0, edges_for_tetrahedra: 0, origins }
+  for position in positions {
+    Bar { origin, birth, death } = bars[position]
+    if origin.dimension != 2 { continue }
+    needs.edges_for_shells = max(needs.edges_for_shells, graph.count_edges(birth))
+    if death is :at(scale) {
+      needs.edges_for_tetrahedra = max(needs.edges_for_tetrahedra, graph.count_edges(scale))
+    }
+  }
+
+  needs
 }
 
 // The scale that the replay has to reach for a feature's outline.

@@ -4,27 +4,73 @@
 import ./complex { Complex }
 import ./graph { Edge, Graph }
 import ./matrix { Matrix }
+import ./shells { Face, Patches }
 
-pub type Replay { complex: Complex, clusters: Matrix, loops: Matrix }
-
-pub fn Replay.new(graph: Graph) -> Replay {
-  var clusters = Matrix.new()
-  for _ in 0..graph.item_count() { _ = clusters.add_row(starts_feature: true) }
-  Replay { complex: Complex.new(graph), clusters, loops: Matrix.new() }
+// What the voids that are picked need, beyond what loops do.
+pub data Needs {
+  // Shells are made of the triangles of this many edges, and the tetrahedra of this many fill them.
+  edges_for_shells: Size,
+  edges_for_tetrahedra: Size,
+  // The triangles that started the listed voids.
+  origins: Set<Size>,
 }
 
-// Builds all that's present at a scale.
+pub type Replay {
+  needs: Needs,
+  complex: Complex,
+  triangle_count: Size = 0,
+  clusters: Matrix,
+  loops: Matrix = Matrix.new(),
+  voids: Matrix = Matrix.new(),
+  patches: Patches = Patches.new(),
+  origins: Map<Size, Face> = Map(),
+}
+
+pub fn Replay.new(graph: Graph, take needs: Needs) -> Replay {
+  var clusters = Matrix.new()
+  for _ in 0..graph.item_count() { _ = clusters.add_row(starts_feature: true) }
+  Replay { needs, complex: Complex.new(graph), clusters }
+}
+
+// Builds what's present at a scale.
 pub fn Replay.advance(edit self, graph: Graph, scale: F64) {
-  for number in @complex.edge_count..graph.count_edges(scale) {
-    Edge { a, b, .. } = graph.edges[number]
-    _ = @loops.add_row(starts_feature: @clusters.add_column([a, b]) is none)
-    @complex.add_edge(graph)
-    for triangle in @complex.fan {
-      _ = @loops.add_column([number, triangle.to_a, triangle.to_b])
+  for _ in @complex.edge_count..graph.count_edges(scale) { @add_edge(graph) }
+}
+
+fn Replay.add_edge(edit self, graph: Graph) {
+  number = @complex.edge_count
+  Edge { a, b, .. } = graph.edges[number]
+  _ = @loops.add_row(starts_feature: @clusters.add_column([a, b]) is none)
+
+  has_tetrahedra = number < @needs.edges_for_tetrahedra
+  @complex.add_edge(graph)
+  for triangle in @complex.fan {
+    sides = [number, triangle.to_a, triangle.to_b]
+    ends_loop = @loops.add_column(sides) is not none
+    if has_tetrahedra { _ = @voids.add_row(starts_feature: not ends_loop) }
+    if number < @needs.edges_for_shells and (ends_loop or @needs.origins.has(@triangle_count)) {
+      var corners = [a, b, triangle.apex]
+      corners.sort()
+      face = Face { corners, sides }
+      if ends_loop { @patches.add(face) } else { @origins[@triangle_count] = face }
     }
+
+    @triangle_count += 1
+  }
+
+  if has_tetrahedra {
+    for faces in @complex.add_tetrahedra(graph).boundaries { _ = @voids.add_column(faces) }
   }
 }
 
 // The living loops that a cycle with these edges goes around, by the edges that started them. It's
 // filled in just if there are none.
 pub fn Replay.loops_in(edit self, edges: [Size]) -> List<Size> { @loops.reduce(edges) }
+
+// The same for the shell of one void. Each void is named by the triangle that started it.
+pub fn Replay.voids_in(edit self, void: Size) -> List<Size> { @voids.reduce([void]) }
+
+// The sum of these voids' shells. A void's shell has its own triangle, and otherwise only patches.
+pub fn Replay.shell_of(self, voids: [Size]) -> List<[Size; 3]> {
+  @patches.close(voids.map(void => @origins[void]))
+}

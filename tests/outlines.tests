@@ -1,4 +1,5 @@
-// Checks loops' outlines against the rules for them, with the textbook's list of every simplex.
+// Checks the outlines of loops and voids against their rules, with the textbook's list of
+// simplices.
 
 import bitset { BitSet }
 import holes { Barcode, Feature, Kind, Outline }
@@ -13,7 +14,7 @@ type Basis = Map<Size, BitSet>
 
 pub fn check_outlines(simplices: [List<Simplex>], barcode: Barcode) {
   outlines = every_outline(barcode)
-  for kind in Kind.all[1..min(2, barcode.limits.max_dimension)] {
+  for kind in Kind.all[1..barcode.limits.max_dimension] {
     rows = simplices[kind.dimension]
     var row_of = Map<List<Size>, Size>(), shown = List<Hole>()
     for row, simplex in rows { row_of[simplex.items] = row }
@@ -98,6 +99,10 @@ pub fn pieces_of(outline: Outline) -> List<List<Size>> {
       expect ring.size >= 4 and ring.first() == ring.last() and Set.of(ring).size == ring.size - 1
       List.filled_by(ring.size - 1, at => ring[at..at + 2].sorted())
     })
+    :shell(triangles) => {
+      expect triangles.is_sorted() and triangles.all(corners => corners.is_sorted())
+      triangles.map(corners => copy corners[..])
+    }
   }
 }
 

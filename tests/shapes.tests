@@ -60,7 +60,5 @@ pub fn find_among(
 }
 
 pub fn every_outline(barcode: Barcode) -> List<Outline> {
-  barcode.outlines(
-    List.filled_by(barcode.features.count(f => f.kind != :void), position => position)
-  )
+  barcode.outlines(List.filled_by(barcode.features.size, position => position))
 }
