@@ -1,16 +1,24 @@
-// Times the package on a cloud of random points.
+// Times the package on a cloud of random points. Given a noise threshold, it also times outlining
+// the features that outlast it.
 
 import holes { Limits, MaxDimension, Scale }
+import math { tau }
 import random
 
 // In a tangle, every pair has an unrelated random distance from 0 to 1. It's the hardest case,
 // since so many features are alive at once.
-type Shape = sphere | cube | tangle
+type Shape = sphere | torus | cube | tangle
 
 data Point { x: F64, y: F64, z: F64 }
-data Job { shape: Shape, count: Size, limits: Limits }
+data Job { shape: Shape, count: Size, limits: Limits, threshold: Scale? }
 
 fn point_in(shape: Shape, edit rng: random.Rng) -> Point {
+  if shape == :torus {
+    (around, through) = (tau * rng.float(), tau * rng.float())
+    radius = 2.0 + through.cos()
+    return Point { x: radius * around.cos(), y: radius * around.sin(), z: through.sin() }
+  }
+
   if shape != :sphere {
     return Point { x: rng.float(), y: rng.float(), z: rng.float() }
   }
@@ -26,19 +34,31 @@ fn distance(shape: Shape, a: Point, b: Point) -> F64 {
 }
 
 fn read_job() -> Job? {
-  [shape, count, max_scale, max_dimension] = Env.args() else return none
+  args = Env.args()
+  [shape, count, max_scale, max_dimension] = args.first_items(4) else return none
+  threshold: Scale? = match args[4..] {
+    [] => none
+    [text] => try Scale.of(try text.to_float())
+    else => return none
+  }
+
   limits = Limits {
     max_scale: try Scale.of(try max_scale.to_float()),
     max_simplices: 100_000_000_000,
     max_dimension: try MaxDimension.of(try max_dimension.to_int()),
   }
 
-  Job { shape: try Shape.from_name(shape.text()), count: try Size.of(try count.to_int()), limits }
+  Job {
+    shape: try Shape.from_name(shape.text()),
+    count: try Size.of(try count.to_int()),
+    limits,
+    threshold,
+  }
 }
 
 fn main() -> u8 {
   job = read_job() else {
-    Log.line("usage: bench sphere|cube|tangle COUNT MAX_SCALE MAX_DIMENSION")
+    Log.line("usage: bench sphere|torus|cube|tangle COUNT MAX_SCALE MAX_DIMENSION [THRESHOLD]")
     return 2
   }
 
@@ -49,5 +69,11 @@ fn main() -> u8 {
   elapsed = Clock.monotonic() - start
   built = List.filled_by(4, dimension => barcode.count_simplices(dimension, job.limits.max_scale))
   Console.print("{built} simplices, {barcode.features.size} features, {elapsed.ms()} ms")
+  if job.threshold is some(threshold) {
+    found = Clock.monotonic()
+    outlines = barcode.outlines(barcode.positions_outlasting(threshold))
+    Console.print("{outlines.size} outlines, {(Clock.monotonic() - found).ms()} ms")
+  }
+
   0
 }
