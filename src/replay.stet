@@ -71,6 +71,6 @@ pub fn Replay.loops_in(edit self, edges: [Size]) -> List<Size> { @loops.reduce(e
 pub fn Replay.voids_in(edit self, void: Size) -> List<Size> { @voids.reduce([void]) }
 
 // The sum of these voids' shells. A void's shell has its own triangle, and otherwise only patches.
-pub fn Replay.shell_of(self, voids: [Size]) -> List<[Size; 3]> {
+pub fn Replay.shell_of(edit self, voids: [Size]) -> List<[Size; 3]> {
   @patches.close(voids.map(void => @origins[void]))
 }

@@ -10,8 +10,14 @@ pub data Face { corners: [Size; 3], sides: [Size; 3] }
 // `edges` is the boundary of its own triangle, plus the edges of the earlier columns in `added`.
 data Column { corners: [Size; 3], edges: List<Size>, added: List<Size> }
 
-// The triangles that have ended loops. `ending_in` finds a column by its last edge.
-pub type Patches { columns: List<Column> = [], ending_in: Map<Size, Size> = Map() }
+// The triangles that have ended loops.
+pub type Patches {
+  columns: List<Column> = [],
+  // Finds a column by its last edge.
+  ending_in: Map<Size, Size> = Map(),
+  // Scratch space, which is empty between calls.
+  sum: Sum = Sum {},
+}
 
 pub fn Patches.new() -> Patches { Patches {} }
 
@@ -25,16 +31,17 @@ pub fn Patches.add(edit self, face: Face) {
 
 // Returns the shell, ascending, that these triangles make with some of the patches that came before
 // them. They have to be different ones, that each started a void.
-pub fn Patches.close(self, faces: [Face]) -> List<[Size; 3]> {
+pub fn Patches.close(edit self, faces: [Face]) -> List<[Size; 3]> {
   (left, added) = @reduce(faces.flat_map(face => face.sides))
   if not left.is_empty() {
     panic("a triangle only starts a void if its sides were filled in")
   }
 
-  var shell = faces.map(face => face.corners), needed = Sum.of(added)
-  while needed.pop_last() is some(at) {
+  var shell = faces.map(face => face.corners)
+  @sum.add(added)
+  while @sum.pop_last() is some(at) {
     shell.push(@columns[at].corners)
-    needed.add(@columns[at].added)
+    @sum.add(@columns[at].added)
   }
 
   shell.sorted()
@@ -42,12 +49,13 @@ pub fn Patches.close(self, faces: [Face]) -> List<[Size; 3]> {
 
 // Adds columns to a cycle until none ends in its last edge. Returns the edges that are left, last
 // first, and the columns that were added.
-fn Patches.reduce(self, cycle: [Size]) -> (List<Size>, List<Size>) {
-  var sum = Sum.of(cycle), left = List<Size>(), added = List<Size>()
-  while sum.pop_last() is some(edge) {
+fn Patches.reduce(edit self, cycle: [Size]) -> (List<Size>, List<Size>) {
+  var left = List<Size>(), added = List<Size>()
+  @sum.add(cycle)
+  while @sum.pop_last() is some(edge) {
     if left.is_empty() and @ending_in.get(edge) is some(at) {
       added.push(at)
-      sum.add(@columns[at].edges[1..])
+      @sum.add(@columns[at].edges[1..])
     } else {
       left.push(edge)
     }
@@ -56,20 +64,23 @@ fn Patches.reduce(self, cycle: [Size]) -> (List<Size>, List<Size>) {
   (left, added)
 }
 
-// Numbers that are added modulo two, so that two of the same cancel.
-type Sum { terms: Heap<Size> }
-
-fn Sum.of(terms: [Size]) -> Sum { Sum { terms: Heap.of(copy terms, is_later) } }
+// Numbers that are added modulo two, so that two of the same cancel. In tangled data each is added
+// thousands of times, so it's only queued once, and then has its mark turned over.
+type Sum { queue: Heap<Size> = Heap(), marks: List<Mark> = [] }
+type Mark = unqueued | odd | even
 
 fn Sum.add(edit self, terms: [Size]) {
-  for term in terms { @terms.push(term, is_later) }
+  for term in terms {
+    if term >= @marks.size { @marks.grow_to(term + 1, :unqueued) }
+    if @marks[term] is :unqueued { @queue.push(term, is_later) }
+    @marks[term] = if @marks[term] is :odd { :even } else { :odd }
+  }
 }
 
 fn Sum.pop_last(edit self) -> Size? {
   loop {
-    last = try @terms.pop(is_later)
-    if @terms.peek() != last { return last }
-    @terms.pop(is_later)
+    last = try @queue.pop(is_later)
+    if replace(edit @marks[last], :unqueued) is :odd { return last }
   }
 }
 
