@@ -36,15 +36,15 @@ pub fn find(graph: Graph, bars: [Bar], cycles: [[Size]], positions: [Size]) -> L
       (0, _) => :members(members[position])  // The clusters are the first features.
       (1, :open_ended) => :rings([cycles[position]])
       (1, :at(scale)) => {
-        replay.advance(graph, scale)
+        replay.advance(scale)
         :rings(filled_rings(edit replay, graph, cycles[position], cycle_from))
       }
       (_, :open_ended) => {
-        replay.advance(graph, birth)
+        replay.advance(birth)
         :shell(replay.shell_of([origin.number]))
       }
       (_, :at(scale)) => {
-        replay.advance(graph, scale)
+        replay.advance(scale)
         older = replay.voids_in(origin.number)
         :shell(replay.shell_of([origin.number] + older))
       }

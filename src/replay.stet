@@ -16,6 +16,7 @@ pub data Needs {
 }
 
 pub type Replay {
+  graph: read Graph,
   needs: Needs,
   complex: Complex,
   triangle_count: Size = 0,
@@ -25,25 +26,26 @@ pub type Replay {
   patches: Patches = Patches.new(),
   origins: Map<Size, Face> = Map(),
 }
+  claim @complex.is_part_of(@graph)
 
 pub fn Replay.new(graph: Graph, take needs: Needs) -> Replay {
   var clusters = Matrix.new()
   for _ in 0..graph.item_count() { _ = clusters.add_row(starts_feature: true) }
-  Replay { needs, complex: Complex.new(graph), clusters }
+  Replay { graph, needs, complex: Complex.new(graph), clusters }
 }
 
 // Builds what's present at a scale.
-pub fn Replay.advance(edit self, graph: Graph, scale: F64) {
-  for _ in @complex.edge_count..graph.count_edges(scale) { @add_edge(graph) }
+pub fn Replay.advance(edit self, scale: F64) {
+  for _ in @complex.edge_count..@graph.count_edges(scale) { @add_edge() }
 }
 
-fn Replay.add_edge(edit self, graph: Graph) {
+fn Replay.add_edge(edit self) {
   number = @complex.edge_count
-  Edge { a, b, .. } = graph.edges[number]
+  Edge { a, b, .. } = @graph.edges[number]
   _ = @loops.add_row(starts_feature: @clusters.add_column([a, b]) is none)
 
   has_tetrahedra = number < @needs.edges_for_tetrahedra
-  @complex.add_edge(graph)
+  @complex.add_edge(@graph)
   for triangle in @complex.fan {
     sides = [number, triangle.to_a, triangle.to_b]
     ends_loop = @loops.add_column(sides) is not none
@@ -59,7 +61,7 @@ fn Replay.add_edge(edit self, graph: Graph) {
   }
 
   if has_tetrahedra {
-    for faces in @complex.add_tetrahedra(graph).boundaries { _ = @voids.add_column(faces) }
+    for faces in @complex.add_tetrahedra(@graph).boundaries { _ = @voids.add_column(faces) }
   }
 }
 
