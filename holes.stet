@@ -9,10 +9,11 @@ part proofs/holes
 import ./src/clusters
 import ./src/cycles
 import ./src/fence { had_hole_before, has_hole }
-import ./src/graph { Graph, items_and_edges }
+import ./src/graph { Graph, are_joined, items_and_edges }
 import ./src/ledger { Bar, History, Step, built_by }
 import ./src/outlines
 import ./src/pairs
+import ./src/paths
 import ./src/rips
 import ./src/sweep
 
@@ -121,8 +122,8 @@ pub fn find<Item: Any, E>(
     }
   }
 
-  // The counts of simplices are the data's own, its loops are real, and it's refused as too large
-  // just when it is. The table is any that holds what the distance function returns.
+  // The edges and the counts of simplices are the data's own, its loops are real, and it's refused
+  // as too large just when it is. The table is any that holds what the distance function returns.
   claim every table: List<List<F64>> {
     if table.size == items.size and every b in 0..items.size {
       every a in 0..b {
@@ -133,6 +134,7 @@ pub fn find<Item: Any, E>(
       if succeeds {
         has_counts_of(result, table)
           and has_holes_of(result, table)
+          and has_edges_of(result, table)
           and fits(table, limits, limits.max_scale)
       } else if fails TooLarge(e) {
         is_true_of(e, table, limits)
@@ -185,12 +187,14 @@ fn barcode_of(take nearby: Graph, limits: Limits) -> Barcode {
     if succeeds and is_measured(nearby, table, limits) {
       has_counts_of(result, table)
         and has_holes_of(result, table)
+        and has_edges_of(result, table)
         and fits(table, limits, limits.max_scale)
     }
   } by {
     if succeeds and is_measured(nearby, table, limits) {
       counts_are_the_datas(result, nearby, table)
       holes_are_the_datas(result, nearby, table)
+      items_and_edges(nearby, nearby.edges.size)
     }
   }
 
@@ -295,6 +299,17 @@ pub fn Barcode.outlines(self, positions: [Size]) -> List<Outline> {
 
 // The members of each cluster that's alive at a scale, ascending, in order of their first members.
 pub fn Barcode.groups(self, scale: F64) -> List<List<Size>> {
+  claim scale >= 0.0 or result.is_empty()
+  claim every table: List<List<F64>> {
+    if has_edges_of(self, table) and scale >= 0.0 {
+      rips.are_groups(table, result, reached(@limits, scale))
+    }
+  } by {
+    if has_edges_of(self, table) and scale >= 0.0 {
+      groups_are_the_datas(self, table, scale, result)
+    }
+  }
+
   if scale >= 0.0 { clusters.groups_at(@nearby.value, scale) } else { [] }
 }
 
@@ -324,14 +339,24 @@ pub fn Barcode.count_leftovers(self, scale: F64) -> Int {
 
 // The claims above are written in these terms.
 
+// Nothing is built past the scale limit.
+spec fn reached(limits: Limits, scale: F64) -> F64 {
+  if scale <= limits.max_scale { scale } else { limits.max_scale }
+}
+
+// It keeps the table's edges within the scale limit, and left none out for want of room.
+spec fn has_edges_of(barcode: Barcode, table: [List<F64>]) -> Bool {
+  is_measured(barcode.nearby.value, table, barcode.limits)
+    and table.size + barcode.nearby.edges.size <= barcode.limits.max_simplices
+}
+
 // Past the scale limit, the counts are those at the limit.
 spec fn has_counts_of(barcode: Barcode, table: [List<F64>]) -> Bool {
   every dimension: Dimension {
     every scale: Scale {
-      reached = if scale <= barcode.limits.max_scale { scale } else { barcode.limits.max_scale }
       built_by(barcode.steps, dimension, scale)
         == if dimension <= barcode.limits.max_dimension {
-          rips.simplices(table, dimension, reached)
+          rips.simplices(table, dimension, reached(barcode.limits, scale))
         } else {
           0
         }

@@ -56,6 +56,17 @@ pub fn find_in(table: List<List<F64>>, limits: Limits) -> Barcode {
   holes.find(List.filled_by(table.size, item => item), (a, b) => table[a][b], limits)
 }
 
+// Two items share a group just if the data's edges connect them, at the scale or else at the limit.
+pub fn groups_in(table: List<List<F64>>, limits: Limits, scale: Scale) -> List<List<Size>> {
+  proved require every row in table { row.size == table.size }
+
+  claim if succeeds {
+    rips.are_groups(table, result, if scale <= limits.max_scale { scale } else { limits.max_scale })
+  }
+
+  holes.find(List.filled_by(table.size, item => item), (a, b) => table[a][b], limits).groups(scale)
+}
+
 pub data NoDistance { code: Int }
 
 // This has `find`'s own claims proved for any distance function, including one that can fail.

@@ -132,6 +132,31 @@ proof fn holes_are_the_datas(barcode: Barcode, nearby: Graph, table: [List<F64>]
   }
 }
 
+proof fn groups_are_the_datas(
+  barcode: Barcode,
+  table: [List<F64>],
+  scale: F64,
+  groups: [List<Size>],
+) {
+  spec (nearby, limits) = (barcode.nearby.value, barcode.limits)
+  spec count = nearby.edges_at(scale)
+
+  require has_edges_of(barcode, table), scale >= 0.0
+  require paths.are_groups(groups, table.size, (a, b) => are_joined(nearby.edges, count, a, b))
+
+  claim rips.are_groups(table, groups, reached(limits, scale))
+
+  prove nearby.edges_at(reached(limits, scale)) == count
+  rips.groups_are_real(
+    nearby,
+    table,
+    limits.max_scale,
+    limits.max_simplices,
+    reached(limits, scale),
+    groups,
+  )
+}
+
 proof fn refusal_is_the_datas(
   refusal: TooLarge,
   nearby: Graph,

@@ -1,16 +1,87 @@
 // Says which items make up each cluster.
 
 import graph as graphs { UnionFind }
-import ./graph { Edge, Graph }
+import ./graph { Edge, Graph, are_joined }
+import ./paths
 
 // The items that are connected at a scale, ascending, in order of their first members.
 pub fn groups_at(graph: Graph, scale: F64) -> List<List<Size>> {
-  var sets = UnionFind.new()
-  for edge in graph.edges[..graph.count_edges(scale)] { _ = sets.union(edge.a, edge.b) }
+  spec count = graph.edges_at(scale)
 
-  // A set's label is its first member, so its group is started before any other member needs it.
+  claim paths.are_groups(result, graph.links.size, (a, b) => are_joined(graph.edges, count, a, b))
+
+  group_by_first(first_members(graph, graph.count_edges(scale)))
+}
+
+// For each item, the earliest that the first `count` edges connect it to.
+fn first_members(graph: Graph, count: Size) -> List<Size> {
+  claim result.size == graph.links.size
+  claim every item, first in result { first <= item and result[first] == first }
+  claim every x in 0..result.size {
+    every y in 0..result.size {
+      (result[x] == result[y]) == are_connected(graph, count, x, y)
+    }
+  }
+
+  var sets = UnionFind.new()
+  prove every x: Int { are_connected(graph, count, x, x) } by {
+    paths.stays_put(x, (a, b) => are_joined(graph.edges, count, a, b))
+  }
+
+  for number, edge in graph.edges[..count] {
+    invariant every x: Int {
+      every y: Int {
+        if sets.smallest_in_set(x) == sets.smallest_in_set(y) { are_connected(graph, count, x, y) }
+      }
+    }
+
+    invariant every done in graph.edges[..number] {
+      sets.smallest_in_set(done.a) == sets.smallest_in_set(done.b)
+    }
+
+    invariant every x in 0..graph.links.size {
+      0 <= sets.smallest_in_set(x) <= x
+        and sets.smallest_in_set(sets.smallest_in_set(x)) == sets.smallest_in_set(x)
+    }
+
+    proof edge_connects(graph, count, edge.a, edge.b)
+    proof edge_connects(graph, count, edge.b, edge.a)
+    _ = sets.union(edge.a, edge.b)
+  }
+
+  prove every x in 0..graph.links.size {
+    every y in 0..graph.links.size {
+      if are_connected(graph, count, x, y) { sets.smallest_in_set(x) == sets.smallest_in_set(y) }
+    }
+  } by {
+    paths.keeps_label(
+      x,
+      y,
+      (a, b) => are_joined(graph.edges, count, a, b),
+      item => sets.smallest_in_set(item),
+    )
+  }
+
+  sets.labels(graph.item_count())
+}
+
+// Gathers the items that have the same first member.
+fn group_by_first(firsts: [Size]) -> List<List<Size>> {
+  proved require every item, first in firsts { first <= item and firsts[first] == first }
+
+  claim paths.is_ordered_split(result, firsts.size)
+  claim every group in result {
+    every member in group { firsts[member] == group[0] }
+  }
+
   var groups = List<List<Size>>(), group_of = List<Size>()
-  for item, first in sets.labels(graph.item_count()) {
+  for item, first in firsts {
+    invariant group_of.size == item and paths.is_ordered_split(groups, item)
+    invariant every done, at in group_of { at < groups.size and groups[at].has(done) }
+    invariant every group in groups {
+      every member in group { firsts[member] == group[0] }
+    }
+
     if first == item {
       group_of.push(groups.size)
       groups.push([item])
@@ -61,4 +132,24 @@ fn join(edit sets: UnionFind, edges: [Edge]) -> List<Size> {
   }
 
   merging.keys()
+}
+
+// The claims above are written in these terms.
+
+spec fn are_connected(graph: Graph, count: Int, from: Int, to: Int) -> Bool {
+  paths.connects(from, to, (a, b) => are_joined(graph.edges, count, a, b))
+}
+
+proof fn edge_connects(graph: Graph, count: Int, one: Int, other: Int) {
+  require are_joined(graph.edges, count, one, other)
+
+  claim every x: Int {
+    every y: Int {
+      if are_connected(graph, count, x, one) and are_connected(graph, count, other, y) {
+        are_connected(graph, count, x, y)
+      }
+    }
+  } by {
+    paths.bridges(x, one, other, y, (a, b) => are_joined(graph.edges, count, a, b))
+  }
 }

@@ -1,5 +1,5 @@
-// Says what simplices and holes the data has at each scale, straight from its distances, and proves
-// that the graph of its shortest edges has the same. None of it is ever run.
+// Says what simplices, groups and holes the data has at each scale, straight from its distances,
+// and proves that the graph of its shortest edges has the same. None of it is ever run.
 //
 // A `table` has a row for each item. For a < b, their distance is `table[a][b]`.
 
@@ -9,6 +9,7 @@ import ./cycles { is_cycle }
 import ./fence { has_hole }
 import ./graph { Graph, are_joined, is_near }
 import ./pairs { accounts_for }
+import ./paths
 
 // The number of sets of `dimension + 1` items in which no two are further apart than the scale.
 pub spec fn simplices(table: [List<F64>], dimension: Int, scale: F64) -> Int {
@@ -35,6 +36,15 @@ pub spec fn is_around_a_hole(table: [List<F64>], cycle: [Size], scale: F64) -> B
       not chains.is_filled_by(cycle, triangles)
     }
   }
+}
+
+// Two items share a group just if edges that the data has at this scale connect them.
+pub spec fn are_groups(table: [List<F64>], groups: [List<Size>], scale: F64) -> Bool {
+  paths.are_groups(groups, table.size, (a, b) => is_edge(table, a, b, scale))
+}
+
+spec fn is_edge(table: [List<F64>], a: Int, b: Int, scale: F64) -> Bool {
+  max(a, b) < table.size and are_near(table, a, b, scale)
 }
 
 spec fn is_triangle(table: [List<F64>], corners: [Size; 3], scale: F64) -> Bool {
@@ -141,6 +151,51 @@ pub proof fn hole_is_real(
     }
   } by {
     chains.hole_is_not_filled(graph, edge, graph.edges_at(scale), cycle, triangles)
+  }
+}
+
+// So are its groups.
+pub proof fn groups_are_real(
+  graph: Graph,
+  table: [List<F64>],
+  max_scale: F64,
+  max_edges: Int,
+  scale: F64,
+  groups: [List<Size>],
+) {
+  spec count = graph.edges_at(scale)
+
+  require is_measured(graph, table, max_scale, max_edges), scale <= max_scale
+  require count < max_edges or table.size == 0
+  require paths.are_groups(groups, table.size, (a, b) => are_joined(graph.edges, count, a, b))
+
+  claim are_groups(table, groups, scale)
+
+  near_pairs_are_joined(graph, table, max_scale, max_edges, scale)
+  prove every x: Int {
+    every y: Int {
+      are_joined(graph.edges, count, x, y) == is_edge(table, x, y, scale)
+    }
+  }
+
+  prove every x: Int {
+    every y: Int {
+      paths.connects(x, y, (a, b) => are_joined(graph.edges, count, a, b))
+        == paths.connects(x, y, (a, b) => is_edge(table, a, b, scale))
+    }
+  } by {
+    paths.grows(
+      x,
+      y,
+      (a, b) => are_joined(graph.edges, count, a, b),
+      (a, b) => is_edge(table, a, b, scale),
+    )
+    paths.grows(
+      x,
+      y,
+      (a, b) => is_edge(table, a, b, scale),
+      (a, b) => are_joined(graph.edges, count, a, b),
+    )
   }
 }
 
