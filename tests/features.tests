@@ -64,6 +64,10 @@ test "modulo two, a projective plane has a loop and a void" {
   )
 
   expect Kind.all.map(kind => barcode.count_alive(kind, 1.0)) == [1, 1, 1]
+
+  // The shell has no inside, and is the whole surface.
+  expect barcode.outlines([barcode.features.size - 1]) is [:shell(triangles)]
+    and triangles.size == barcode.count_simplices(2, 1.0)
 }
 
 test "a feature is open-ended just when it's alive at the scale limit" {

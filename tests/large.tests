@@ -125,3 +125,11 @@ test "a large ring has the features that theory gives it" {
     == [Life { dimension: 1, birth: 1.0, death: 66.0 }]
       + List.filled(65, Life { dimension: 2, birth: 66.0, death: 67.0 })
 }
+
+// Nine voids are born together at 10, and die together at 11.
+test "a ring's equal voids are outlined as different holes" {
+  var items = numbers(30), rng = random.new(each(0..3))
+  rng.shuffle(edit items)
+  distances = table_of(30, (a, b) => around(30, items[a], items[b]))
+  expect compare(distances, each(10.0, 11.0)).count(life => life.dimension == 2) == 9
+}

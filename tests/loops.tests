@@ -1,6 +1,7 @@
 import holes { Barcode, Death, Limits, MaxDimension, Outline }
+import random
 import ./outlines { pieces_of }
-import ./shapes { along, every_outline, find_among }
+import ./shapes { Point, along, distance, every_outline, find_among, plenty }
 
 fn loops_of(barcode: Barcode) -> List<(F64, Death, List<Size>, Outline)> {
   var loops = List<(F64, Death, List<Size>, Outline)>()
@@ -51,4 +52,57 @@ test "a loop that dies by joining an older one has both their rings" {
   expect older == (1.0, :open_ended, [2, 3, 0, 1, 2], :rings([[2, 3, 0, 1, 2]]))
   expect (birth, death) == (2.0, :at(3.0))
   expect has_rings(outline, [[0, 1, 2, 3, 0], [4, 5, 6, 7, 4]])
+}
+
+// Their centers and radii. A smaller pore closes sooner.
+const pores: List<(Point, F64)> = [
+  (Point { x: 4.0, y: 4.0 }, 1.6),
+  (Point { x: 11.0, y: 4.0 }, 2.1),
+  (Point { x: 4.0, y: 11.0 }, 2.6),
+  (Point { x: 11.0, y: 11.0 }, 3.1),
+]
+
+// Whether a ray from a place crosses the outline an odd number of times.
+fn goes_around(outline: Outline, points: [Point], place: Point) -> Bool {
+  crossings = pieces_of(outline).count(edge => {
+    (a, b) = (points[edge[0]], points[edge[1]])
+    (a.y > place.y) != (b.y > place.y)
+      and a.x + (b.x - a.x) * (place.y - a.y) / (b.y - a.y) > place.x
+  })
+
+  crossings % 2 == 1
+}
+
+test "on a sheet with four pores, an outline goes around the one that closed, and none still open" {
+  set_time_limit(120s)
+  var misleading = 0
+  for seed in 0..20 {
+    var rng = random.new(seed)
+    points = List
+      .filled_by(500, _ => Point { x: 15.0 * rng.float(), y: 15.0 * rng.float() })
+      .filter(point => pores.all(((center, radius)) => distance(point, center) > radius))
+    limits = Limits { max_scale: 6.5, max_simplices: plenty, max_dimension: 2 }
+    barcode = holes.find(points, distance, limits)
+
+    // The pores are the last four loops to die, smallest first.
+    last = List
+      .filled_by(barcode.features.size, position => Size(position))
+      .filter(position => barcode.features[position].kind == :loop)
+      .sorted_by(position => if barcode.features[position].death is :at(scale) {
+        scale
+      } else {
+        9.0
+      })
+
+    for at, position in last.last_items(4) {
+      outline = barcode.outlines([position])[0]
+      expect goes_around(outline, points, pores[at].0)
+      expect not pores[at + 1..].any(((center, _)) => goes_around(outline, points, center))
+      if not goes_around(:rings([barcode.features[position].cycle]), points, pores[at].0) {
+        misleading += 1
+      }
+    }
+  }
+
+  expect misleading > 0
 }
