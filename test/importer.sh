@@ -25,8 +25,13 @@ fn main() {
   }, limits)
 
   Console.print("{barcode.count_alive(:cluster, 1.0)} clusters, {sizes.size} words counted")
+  for outline in barcode.outlines(barcode.positions_outlasting(1.5)) {
+    if outline is :members(items) { Console.print("{items} of {barcode.groups(1.0)}") }
+  }
 }
 STET
 
 stet release
-test "$(out/main)" = "2 clusters, 3 words counted"
+test "$(out/main)" = "2 clusters, 3 words counted
+[2] of [[0, 1], [2]]
+[0, 1, 2] of [[0, 1], [2]]"
