@@ -106,6 +106,15 @@ test "a void is ended by an edge's late triangles" {
   expect compare(distances, 9.0).any(life => life.dimension == 2 and life.death == 9.0)
 }
 
+// So many holes are alive at once that a dying one's first cycle goes around several older ones.
+test "a tangle has the textbook's features" {
+  set_time_limit(120s)
+  var rng = random.new(each(0..5))
+  lengths = each(20, 1_000)
+  lives = compare(table_of(45, (_, _) => F64(1 + rng.below(lengths)) / F64(lengths)), 0.55)
+  expect lives.count(life => life.dimension == 2 and life.death <= 0.55) > 50
+}
+
 test "a cloud of points has the textbook's features" (seed: Seed) {
   set_time_limit(120s)
   var rng = random.new(seed)
