@@ -290,7 +290,8 @@ fn Feature.outlasts(self, threshold: Scale, max_scale: Scale) -> Bool {
 }
 
 // The outline of the feature at each of these positions in `features`. They're picked by position
-// because two features can be equal, and yet be in different places.
+// because two features can be equal, and yet be in different places. Each call builds the simplices
+// again as far as it needs, so ask for all that you want at once.
 pub fn Barcode.outlines(self, positions: [Size]) -> List<Outline> {
   require every position in positions { position < @features.size }
 
