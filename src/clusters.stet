@@ -39,11 +39,6 @@ fn first_members(graph: Graph, count: Size) -> List<Size> {
       sets.smallest_in_set(done.a) == sets.smallest_in_set(done.b)
     }
 
-    invariant every x in 0..graph.links.size {
-      0 <= sets.smallest_in_set(x) <= x
-        and sets.smallest_in_set(sets.smallest_in_set(x)) == sets.smallest_in_set(x)
-    }
-
     proof edge_connects(graph, count, edge.a, edge.b)
     proof edge_connects(graph, count, edge.b, edge.a)
     _ = sets.union(edge.a, edge.b)
@@ -78,9 +73,6 @@ fn group_by_first(firsts: [Size]) -> List<List<Size>> {
   for item, first in firsts {
     invariant group_of.size == item and paths.is_ordered_split(groups, item)
     invariant every done, at in group_of { at < groups.size and groups[at].has(done) }
-    invariant every group in groups {
-      every member in group { firsts[member] == group[0] }
-    }
 
     if first == item {
       group_of.push(groups.size)

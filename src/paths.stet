@@ -99,8 +99,4 @@ pub proof fn grows(a: Int, b: Int, sparse: fn(Int, Int) -> Bool, dense: fn(Int, 
   }
 
   claim if connects(a, b, sparse) { connects(a, b, dense) }
-
-  prove every path: Path {
-    if leads(path, a, b, sparse) { leads(path, a, b, dense) }
-  }
 }

@@ -171,7 +171,6 @@ pub proof fn groups_are_real(
 
   claim are_groups(table, groups, scale)
 
-  near_pairs_are_joined(graph, table, max_scale, max_edges, scale)
   prove every x: Int {
     every y: Int {
       are_joined(graph.edges, count, x, y) == is_edge(table, x, y, scale)
@@ -190,6 +189,8 @@ pub proof fn groups_are_real(
       (a, b) => are_joined(graph.edges, count, a, b),
       (a, b) => is_edge(table, a, b, scale),
     )
+
+    // The prover can find this direction itself, but the argument needs both.
     paths.grows(
       x,
       y,
