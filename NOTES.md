@@ -1,7 +1,13 @@
 # Notes
 
 ## Open questions about the spec
-None.
+1. When stopping early, what if the first edge that doesn't fit is as long as some that do? The
+   ticket would keep those, and make their length the scale limit. But that's only part of what the
+   data has at that scale, against rules 1, 4, 6 and 9. So all the edges of that length are left
+   out. Items at 0, 1 and 2 with a size limit of 4 get a scale limit of 0, and not 1.
+2. What if that length is 0, as it is with many copies of an item? Then no scale fits, and a barcode
+   would show copies as separate clusters. So it's refused as too large at scale 0, even when
+   stopping early.
 
 ## Rules that must always hold
 1. The features are the ones that my data really has, with the right birth and death scales.
@@ -19,10 +25,18 @@ None.
    loops' outlines, or of the living voids', adds up to something filled in.
 9. Two items share a group exactly when edges present at that scale connect them, and there are as
    many groups as living clusters.
+10. A barcode never has more simplices than my size limit.
+11. Each pair is measured only once, even when it stops early.
+12. Data that fits has the same features with stopping early on or off, and programs that don't turn
+    it on work unchanged, and are no slower.
 
 ## Other rules
 - Leftovers are the alternating count's last term. They're counted, and not listed as features.
 - Size is the number of simplices. Outlines and groups don't count against it.
+- With `stop_early`, data that's too large gets the whole barcode up to the longest edge at whose
+  length it still fits, or up to 0 if there's no such edge. That's the barcode's scale limit, and
+  the one that every rule here goes by. Its other limits are those that were given.
+- Stopping early takes no longer than being refused and asking again.
 - An open-ended feature outlasts the threshold only once it's seen to, even the last cluster. So a
   threshold above `max_scale` keeps nothing.
 - An example cycle is one ring, and may outlive its loop.
