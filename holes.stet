@@ -46,6 +46,9 @@ pub data Limits {
   // The largest simplex to build. 3 finds every kind of feature. 2 finds no voids, and is much
   // cheaper. 1 finds only clusters.
   max_dimension: MaxDimension = 3,
+  // If the data is too large, lower `max_scale` to the longest edge at which it fits, or else to 0.
+  // The barcode's own limits say how far it got. Data that's too large even at 0 is still refused.
+  stop_early: Bool = false,
 }
 
 pub table Kind | dimension: Int {
@@ -74,6 +77,7 @@ pub fn Feature.is_alive_at(self, scale: F64) -> Bool {
 pub type Barcode {
   // Clusters, then loops, then voids, each in order of birth and then of death.
   pub readonly features: List<Feature>,
+  // Those that were given, but with a lower `max_scale` if it stopped early.
   pub readonly limits: Limits,
   steps: List<Step>,
   // Outlines and groups are worked out from these when they're asked for. There's a bar for each
@@ -100,7 +104,7 @@ pub fn find<Item: Any, E>(
   distance: fn(Item, Item) -> F64 fails E,
   limits: Limits,
 ) -> Barcode fails E | BadDistance | TooLarge {
-  claim if succeeds { identical(result.limits, limits) }
+  claim if succeeds and not limits.stop_early { identical(result.limits, limits) }
 
   // There's no answer if any distance is bad, even one that's past the scale limit.
   claim if succeeds {
@@ -135,7 +139,7 @@ pub fn find<Item: Any, E>(
         has_counts_of(result, table)
           and has_holes_of(result, table)
           and has_edges_of(result, table)
-          and fits(table, limits, limits.max_scale)
+          and fits(table, limits, result.limits.max_scale)
       } else if fails TooLarge(e) {
         is_true_of(e, table, limits)
       } else {
@@ -172,10 +176,24 @@ pub fn find<Item: Any, E>(
   // No edge is lost unnoticed: with the items, as many as are kept are already over the limit.
   edges =
     pairs.measure(items.size, max_scale, max_simplices, (a, b) => distance(items[a], items[b]))
-  barcode_of(Graph.new(items.size, edges), limits)
+  nearby = Frozen.of(Graph.new(items.size, edges))
+  barcode_of(nearby, limits) catch TooLarge(refusal) {
+    if not limits.stop_early { fail refusal }
+    barcode_before(refusal, nearby.value, limits)
+  }
 }
 
-fn barcode_of(take nearby: Graph, limits: Limits) -> Barcode {
+// Starts again with just the edges that are shorter than the one that didn't fit. Any of the same
+// length go too, since with only some of them, the features at that scale wouldn't be the data's.
+fn barcode_before(refusal: TooLarge, nearby: Graph, limits: Limits) -> Barcode {
+  fitting_scale = refusal.fitting_scale() else fail refusal
+  shorter = nearby.up_to(fitting_scale)
+  max_scale = shorter.edges.last()?.length else 0.0
+  barcode_of(Frozen.of(shorter), Limits { ..limits, max_scale })
+}
+
+fn barcode_of(frozen: Frozen<Graph>, limits: Limits) -> Barcode {
+  spec nearby = frozen.value
   proved require nearby.is_within(limits.max_scale)
 
   claim if succeeds { identical(result.limits, limits) }
@@ -206,19 +224,20 @@ fn barcode_of(take nearby: Graph, limits: Limits) -> Barcode {
     }
   }
 
-  History { bars: unsorted, steps } = sweep.run(nearby, limits.max_dimension, limits.max_simplices)
+  History { bars: unsorted, steps } =
+    sweep.run(frozen.value, limits.max_dimension, limits.max_simplices)
 
   // The bars come in order of death, which a stable sort keeps.
   var bars = unsorted
   bars.sort_by(bar => (bar.origin.dimension, bar.birth))
-  features = bars.map(bar => feature_of(nearby, bar))
+  features = bars.map(bar => feature_of(frozen.value, bar))
   prove every scale: F64 { counts_agree(features, steps, limits.max_dimension, scale) } by {
     weigh_bars(bars, features, scale)
     weigh_features(features, scale)
     weigh_steps(steps, limits.max_dimension, scale)
   }
 
-  Barcode { features, limits, steps, nearby: Frozen.of(nearby), bars: Frozen.of(bars) }
+  Barcode { features, limits, steps, nearby: frozen, bars: Frozen.of(bars) }
 }
 
 fn feature_of(nearby: Graph, bar: Bar) -> Feature {

@@ -10,16 +10,18 @@ import ./src/rips
 pub fn find_in(table: List<List<F64>>, limits: Limits) -> Barcode {
   proved require every row in table { row.size == table.size }
 
-  // Good data that's within the limits is never refused, and any other always is.
+  // Good data that's within the limits is never refused, and any other always is. To stop early, it
+  // only has to fit at scale 0.
+  spec needed = if limits.stop_early { 0.0 } else { limits.max_scale }
   claim succeeds
     == ((every b in 0..table.size {
       every a in 0..b { table[a][b] >= 0.0 }
-    }) and rips.size_up_to(table, limits.max_dimension, limits.max_scale) <= limits.max_simplices)
+    }) and rips.size_up_to(table, limits.max_dimension, needed) <= limits.max_simplices)
 
   claim if succeeds {
     every dimension: Dimension {
       every scale: Scale {
-        if dimension <= limits.max_dimension and scale <= limits.max_scale {
+        if dimension <= limits.max_dimension and scale <= result.limits.max_scale {
           result.count_simplices(dimension, scale) == rips.simplices(table, dimension, scale)
         }
       }
@@ -30,7 +32,9 @@ pub fn find_in(table: List<List<F64>>, limits: Limits) -> Barcode {
   claim if succeeds {
     every feature in result.features {
       every scale: Scale {
-        if feature.kind == :loop and feature.is_alive_at(scale) and scale <= limits.max_scale {
+        if feature.kind == :loop
+            and feature.is_alive_at(scale)
+            and scale <= result.limits.max_scale {
           rips.is_around_a_hole(table, feature.cycle, scale)
         }
       }
@@ -40,7 +44,7 @@ pub fn find_in(table: List<List<F64>>, limits: Limits) -> Barcode {
   // The living features add up to the alternating count of the data's own simplices.
   claim if succeeds and limits.max_dimension == 3 {
     every scale: Scale {
-      if scale <= limits.max_scale {
+      if scale <= result.limits.max_scale {
         result.count_alive(:cluster, scale)
             - result.count_alive(:loop, scale)
             + result.count_alive(:void, scale)
@@ -56,15 +60,23 @@ pub fn find_in(table: List<List<F64>>, limits: Limits) -> Barcode {
   holes.find(List.filled_by(table.size, item => item), (a, b) => table[a][b], limits)
 }
 
-// Two items share a group just if the data's edges connect them, at the scale or else at the limit.
-pub fn groups_in(table: List<List<F64>>, limits: Limits, scale: Scale) -> List<List<Size>> {
+// Two items share a group just if the data's edges connect them, at the scale or else at the
+// barcode's limit, which is returned with the groups.
+pub fn groups_in(
+  table: List<List<F64>>,
+  limits: Limits,
+  scale: Scale,
+) -> (List<List<Size>>, Scale) {
   proved require every row in table { row.size == table.size }
 
   claim if succeeds {
-    rips.are_groups(table, result, if scale <= limits.max_scale { scale } else { limits.max_scale })
+    (groups, limit) = result
+    rips.are_groups(table, groups, if scale <= limit { scale } else { limit })
+      and (limits.stop_early or limit == limits.max_scale)
   }
 
-  holes.find(List.filled_by(table.size, item => item), (a, b) => table[a][b], limits).groups(scale)
+  barcode = holes.find(List.filled_by(table.size, item => item), (a, b) => table[a][b], limits)
+  (barcode.groups(scale), barcode.limits.max_scale)
 }
 
 pub data NoDistance { code: Int }
