@@ -9,10 +9,16 @@ import ./textbook { simplices_of }
 type Length = Int where 0 <= it <= 5
 type ItemCount = Int where 0 <= it <= 8
 
-// Compares all that the package says with the model, at every whole scale up to the limit.
 fn compare(model: Model, max_scale: Int, max_dimension: MaxDimension) -> Barcode {
   limits = Limits { max_scale: F64(max_scale), max_simplices: plenty, max_dimension }
   barcode = holes.find(numbers(model.distances.size), (a, b) => model.distances[a][b], limits)
+  expect barcode.limits == limits
+  check_barcode(model, barcode, max_scale)
+  barcode
+}
+
+// Compares all that the package says with the model, at every whole scale up to the limit.
+pub fn check_barcode(model: Model, barcode: Barcode, max_scale: Int) {
   scales = numbers(max_scale + 1).map(n => F64(n))
   for at, scale in scales {
     check_counts(model, barcode, scale)
@@ -22,9 +28,9 @@ fn compare(model: Model, max_scale: Int, max_dimension: MaxDimension) -> Barcode
   }
 
   check_members(model, barcode, scales)
-  check_outlines(simplices_of(model.distances, limits.max_scale), barcode)
+  check_outlines(simplices_of(model.distances, barcode.limits.max_scale), barcode)
   for feature in barcode.features {
-    expect feature.kind.dimension < max_dimension and scales.has(feature.birth)
+    expect feature.kind.dimension < barcode.limits.max_dimension and scales.has(feature.birth)
     if feature.death is :at(death) { expect scales.has(death) and feature.birth < death }
     if feature.kind == :loop {
       check_cycle(model, feature)
@@ -37,8 +43,6 @@ fn compare(model: Model, max_scale: Int, max_dimension: MaxDimension) -> Barcode
     death = if feature.death is :at(scale) { scale } else { F64.infinity() }
     (feature.kind.dimension, feature.birth, death)
   })
-
-  barcode
 }
 
 // These numbers, for every two scales, settle the birth and death of every feature.

@@ -1,6 +1,6 @@
 // The proofs say nothing about a call that panics, so these try the ends of each range.
 
-import holes { BadDistance, Limits }
+import holes { BadDistance, Barcode, Limits, TooLarge }
 import ./large { compare, table_of }
 import ./shapes { numbers }
 
@@ -27,6 +27,31 @@ test "a threshold of 0 drops nothing" (picks: [Pick; 81], limit: Pick) {
   expect barcode.outlasting(0.0) == barcode.features
 }
 
+test "stopping early among extreme distances is like being refused and asking again" (
+  picks: [Pick; 81],
+  limit: Pick,
+  max_simplices: u8,
+) {
+  limits = Limits { max_scale: extremes[limit], max_simplices }
+  early = Limits { ..limits, stop_early: true }
+  expected = find_picked(picks, limits) catch TooLarge(refusal) {
+    max_scale = refusal.fitting_scale() else {
+      expect find_picked(picks, early) fails TooLarge(e) and e == refusal
+      return
+    }
+
+    find_picked(picks, Limits { ..limits, max_scale })
+  }
+
+  barcode = find_picked(picks, early)
+  expect barcode.features == expected.features
+  expect (barcode.limits == early) == (expected.limits == limits)
+}
+
+fn find_picked(picks: [Pick; 81], limits: Limits) -> Barcode {
+  holes.find(numbers(9), (a, b) => extremes[picks[a * 9 + b]], limits)
+}
+
 test "a bad distance is refused after the edges have filled the size limit" {
   bad = each(-F64.from_bits(1), F64.nan())
   limits = Limits { max_scale: 5.0, max_simplices: 10 }
@@ -38,6 +63,6 @@ test "a bad distance is refused after the edges have filled the size limit" {
 }
 
 test "no items fit a size limit of 0" {
-  limits = Limits { max_scale: 0.0, max_simplices: 0 }
+  limits = Limits { max_scale: 0.0, max_simplices: 0, stop_early: each(false, true) }
   expect holes.find(numbers(0), (_, _) => 0.0, limits).features.is_empty()
 }
