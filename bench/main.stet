@@ -1,7 +1,7 @@
 // Times the package on a cloud of random points. Given a noise threshold, it also times outlining
-// the features that outlast it.
+// the features that outlast it. Given a size limit, it stops early, or is refused and asks again.
 
-import holes { Limits, MaxDimension, Scale }
+import holes { Barcode, Limits, MaxDimension, Scale, TooLarge }
 import math { tau }
 import random
 
@@ -36,16 +36,21 @@ fn distance(shape: Shape, a: Point, b: Point) -> F64 {
 fn read_job() -> Job? {
   args = Env.args()
   [shape, count, max_scale, max_dimension] = args.first_items(4) else return none
-  threshold: Scale? = match args[4..] {
-    [] => none
-    [text] => try Scale.of(try text.to_float())
-    else => return none
-  }
-
-  limits = Limits {
+  var limits = Limits {
     max_scale: try Scale.of(try max_scale.to_float()),
     max_simplices: 100_000_000_000,
     max_dimension: try MaxDimension.of(try max_dimension.to_int()),
+  }
+
+  var threshold: Scale? = none
+  match args[4..] {
+    [] => {}
+    [text] => threshold = try Scale.of(try text.to_float())
+    [way, size] if way.text() is "stop" | "retry" => {
+      limits.stop_early = way.text() == "stop"
+      limits.max_simplices = try Size.of(try size.to_int())
+    }
+    else => return none
   }
 
   Job {
@@ -56,16 +61,24 @@ fn read_job() -> Job? {
   }
 }
 
+fn barcode_of(job: Job, points: [Point]) -> Barcode {
+  holes.find(points, (a, b) => distance(job.shape, a, b), job.limits) catch TooLarge(refusal) {
+    max_scale = refusal.fitting_scale() else fail refusal
+    holes.find(points, (a, b) => distance(job.shape, a, b), Limits { ..job.limits, max_scale })
+  }
+}
+
 fn main() -> u8 {
   job = read_job() else {
     Log.line("usage: bench sphere|torus|cube|tangle COUNT MAX_SCALE MAX_DIMENSION [THRESHOLD]")
+    Log.line("In place of a threshold, give a size limit as stop|retry MAX_SIMPLICES.")
     return 2
   }
 
   var rng = random.new(1)
   points = List.filled_by(job.count, _ => point_in(job.shape, edit rng))
   start = Clock.monotonic()
-  barcode = holes.find(points, (a, b) => distance(job.shape, a, b), job.limits)
+  barcode = barcode_of(job, points)
   elapsed = Clock.monotonic() - start
   built = List.filled_by(4, dimension => barcode.count_simplices(dimension, job.limits.max_scale))
   Console.print("{built} simplices, {barcode.features.size} features, {elapsed.ms()} ms")
