@@ -179,15 +179,16 @@ pub fn find<Item: Any, E>(
   nearby = Frozen.of(Graph.new(items.size, edges))
   barcode_of(nearby, limits) catch TooLarge(refusal) {
     if not limits.stop_early { fail refusal }
-    barcode_before(refusal, nearby.value, limits)
+    barcode_before(refusal, nearby, limits)
   }
 }
 
 // Starts again with just the edges that are shorter than the one that didn't fit. Any of the same
 // length go too, since with only some of them, the features at that scale wouldn't be the data's.
-fn barcode_before(refusal: TooLarge, nearby: Graph, limits: Limits) -> Barcode {
+fn barcode_before(refusal: TooLarge, take nearby: Frozen<Graph>, limits: Limits) -> Barcode {
   fitting_scale = refusal.fitting_scale() else fail refusal
-  shorter = nearby.up_to(fitting_scale)
+  shorter = nearby.value.up_to(fitting_scale)
+  drop(nearby)  // This frees its memory for the second sweep.
   max_scale = shorter.edges.last()?.length else 0.0
   barcode_of(Frozen.of(shorter), Limits { ..limits, max_scale })
 }
