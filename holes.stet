@@ -105,6 +105,7 @@ pub fn find<Item: Any, E>(
   limits: Limits,
 ) -> Barcode fails E | BadDistance | TooLarge {
   claim if succeeds and not limits.stop_early { identical(result.limits, limits) }
+  claim if succeeds { has_other_limits_of(result, limits) }
 
   // There's no answer if any distance is bad, even one that's past the scale limit.
   claim if succeeds {
@@ -127,7 +128,8 @@ pub fn find<Item: Any, E>(
   }
 
   // The edges and the counts of simplices are the data's own, its loops are real, and it's refused
-  // as too large just when it is. The table is any that holds what the distance function returns.
+  // or stops early just when it's too large. The table is any that holds what the distance function
+  // returns.
   claim every table: List<List<F64>> {
     if table.size == items.size and every b in 0..items.size {
       every a in 0..b {
@@ -136,12 +138,14 @@ pub fn find<Item: Any, E>(
       }
     } {
       if succeeds {
-        has_counts_of(result, table)
-          and has_holes_of(result, table)
-          and has_edges_of(result, table)
-          and fits(table, limits, result.limits.max_scale)
+        is_barcode_of(result, table)
+          and if fits(table, limits, limits.max_scale) {
+            identical(result.limits, limits)
+          } else {
+            limits.stop_early and is_furthest(result.limits.max_scale, table, limits)
+          }
       } else if fails TooLarge(e) {
-        is_true_of(e, table, limits)
+        is_true_of(e, table, limits) and (not limits.stop_early or e.scale == 0.0)
       } else {
         fails BadDistance
       }
@@ -186,29 +190,60 @@ pub fn find<Item: Any, E>(
 // Starts again with just the edges that are shorter than the one that didn't fit. Any of the same
 // length go too, since with only some of them, the features at that scale wouldn't be the data's.
 fn barcode_before(refusal: TooLarge, take nearby: Frozen<Graph>, limits: Limits) -> Barcode {
+  spec measured = (old nearby).value
+
+  claim if succeeds { has_other_limits_of(result, limits) }
+  claim if succeeds {
+    every edge in result.nearby.edges {
+      any other in measured.edges { identical(edge, other) }
+    }
+  }
+
+  claim if succeeds {
+    every feature in result.features { has_its_cycle(feature, result.nearby.value) }
+  }
+
+  claim if refusal.scale == 0.0 { fails TooLarge(e) and identical(e, refusal) }
+  claim every table: List<List<F64>> {
+    if refusal.scale > 0.0
+        and is_measured(measured, table, limits)
+        and is_true_of(refusal, table, limits) {
+      succeeds
+        and is_barcode_of(result, table)
+        and is_furthest(result.limits.max_scale, table, limits)
+    }
+  }
+
   fitting_scale = refusal.fitting_scale() else fail refusal
   shorter = nearby.value.up_to(fitting_scale)
   drop(nearby)  // This frees its memory for the second sweep.
-  max_scale = shorter.edges.last()?.length else 0.0
-  barcode_of(Frozen.of(shorter), Limits { ..limits, max_scale })
+  lowered = Limits { ..limits, max_scale: shorter.edges.last()?.length else 0.0 }
+  prove every table: List<List<F64>> {
+    if is_measured(measured, table, limits) and is_true_of(refusal, table, limits) {
+      is_measured(shorter, table, lowered) and is_furthest(lowered.max_scale, table, limits)
+    }
+  } by {
+    shorter_is_measured(measured, shorter, table, limits, lowered.max_scale)
+    none_further_fits(refusal, measured, table, limits, lowered.max_scale)
+  }
+
+  barcode_of(Frozen.of(shorter), lowered)
 }
 
 fn barcode_of(frozen: Frozen<Graph>, limits: Limits) -> Barcode {
   spec nearby = frozen.value
   proved require nearby.is_within(limits.max_scale)
 
-  claim if succeeds { identical(result.limits, limits) }
+  claim if succeeds {
+    identical(result.limits, limits) and identical(result.nearby.value, nearby)
+  }
+
   claim if succeeds {
     every feature in result.features { has_its_cycle(feature, nearby) }
   }
 
   claim every table: List<List<F64>> {
-    if succeeds and is_measured(nearby, table, limits) {
-      has_counts_of(result, table)
-        and has_holes_of(result, table)
-        and has_edges_of(result, table)
-        and fits(table, limits, limits.max_scale)
-    }
+    if succeeds and is_measured(nearby, table, limits) { is_barcode_of(result, table) }
   } by {
     if succeeds and is_measured(nearby, table, limits) {
       counts_are_the_datas(result, nearby, table)
@@ -365,6 +400,18 @@ spec fn reached(limits: Limits, scale: F64) -> F64 {
   if scale <= limits.max_scale { scale } else { limits.max_scale }
 }
 
+spec fn has_other_limits_of(barcode: Barcode, limits: Limits) -> Bool {
+  identical(barcode.limits, Limits { ..limits, max_scale: barcode.limits.max_scale })
+}
+
+// Up to its own scale limit, it's true of the table, which fits the size limit.
+spec fn is_barcode_of(barcode: Barcode, table: [List<F64>]) -> Bool {
+  has_counts_of(barcode, table)
+    and has_holes_of(barcode, table)
+    and has_edges_of(barcode, table)
+    and fits_throughout(table, barcode.limits)
+}
+
 // It keeps the table's edges within the scale limit, and left none out for want of room.
 spec fn has_edges_of(barcode: Barcode, table: [List<F64>]) -> Bool {
   is_measured(barcode.nearby.value, table, barcode.limits)
@@ -402,12 +449,30 @@ spec fn fits(table: [List<F64>], limits: Limits, scale: F64) -> Bool {
   rips.size_up_to(table, limits.max_dimension, scale) <= limits.max_simplices
 }
 
+spec fn fits_throughout(table: [List<F64>], limits: Limits) -> Bool {
+  every scale: Scale {
+    if scale <= limits.max_scale { fits(table, limits, scale) }
+  }
+}
+
 // The data is too large at the scale limit, and the refusal has the least scale at which it is.
 spec fn is_true_of(refusal: TooLarge, table: [List<F64>], limits: Limits) -> Bool {
   refusal.max_simplices == limits.max_simplices
     and refusal.scale <= limits.max_scale
     and every scale: Scale {
       if scale <= limits.max_scale { fits(table, limits, scale) == (scale < refusal.scale) }
+    }
+}
+
+// The scale is under the limit that was given, and is 0 or some pair's distance. The data is too
+// large at every longer distance within that limit.
+spec fn is_furthest(scale: F64, table: [List<F64>], limits: Limits) -> Bool {
+  scale < limits.max_scale
+    and (scale == 0.0 or rips.has_length(table, scale))
+    and every longer: Scale {
+      if rips.has_length(table, longer) and scale < longer <= limits.max_scale {
+        not fits(table, limits, longer)
+      }
     }
 }
 

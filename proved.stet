@@ -18,6 +18,26 @@ pub fn find_in(table: List<List<F64>>, limits: Limits) -> Barcode {
       every a in 0..b { table[a][b] >= 0.0 }
     }) and rips.size_up_to(table, limits.max_dimension, needed) <= limits.max_simplices)
 
+  // A barcode never has more simplices than the size limit.
+  claim if succeeds {
+    every scale: Scale {
+      result.count_simplices(0, scale)
+          + result.count_simplices(1, scale)
+          + result.count_simplices(2, scale)
+          + result.count_simplices(3, scale)
+        <= limits.max_simplices
+    }
+  }
+
+  // Its scale limit is lower than the one that was given just if the data didn't fit.
+  claim if succeeds {
+    if rips.size_up_to(table, limits.max_dimension, limits.max_scale) <= limits.max_simplices {
+      result.limits.max_scale == limits.max_scale
+    } else {
+      result.limits.max_scale < limits.max_scale
+    }
+  }
+
   claim if succeeds {
     every dimension: Dimension {
       every scale: Scale {

@@ -90,7 +90,7 @@ proof fn counts_are_the_datas(barcode: Barcode, nearby: Graph, table: [List<F64>
   require sweep.are_counts_of(barcode.steps, nearby, limits.max_dimension)
   require sweep.fits(nearby, limits.max_dimension, limits.max_simplices, nearby.edges.size)
 
-  claim has_counts_of(barcode, table) and fits(table, limits, limits.max_scale)
+  claim has_counts_of(barcode, table) and fits_throughout(table, limits)
 
   nothing_is_lost(nearby, table, limits, limits.max_scale)
   prove every scale: Scale {
@@ -200,4 +200,40 @@ proof fn none_is_invented(nearby: Graph, table: [List<F64>], limits: Limits, sca
       )
     }
   }
+}
+
+// Dropping the longer edges leaves what measuring again with a lower scale limit would find.
+proof fn shorter_is_measured(
+  nearby: Graph,
+  shorter: Graph,
+  table: [List<F64>],
+  limits: Limits,
+  max_scale: Scale,
+) {
+  require is_measured(nearby, table, limits), max_scale <= limits.max_scale
+  require shorter.links.size == nearby.links.size
+  require identical(shorter.edges, nearby.edges[..nearby.edges_at(max_scale)])
+
+  claim is_measured(shorter, table, Limits { ..limits, max_scale })
+}
+
+// Below the refusal's scale the data fits, so none of its edges there was left out for want of
+// room.
+proof fn none_further_fits(
+  refusal: TooLarge,
+  nearby: Graph,
+  table: [List<F64>],
+  limits: Limits,
+  scale: Scale,
+) {
+  require is_measured(nearby, table, limits), is_true_of(refusal, table, limits)
+  require scale < refusal.scale
+  require scale == 0.0 or any edge in nearby.edges { edge.length == scale }
+  require every edge in nearby.edges { edge.length <= scale or edge.length >= refusal.scale }
+
+  claim is_furthest(scale, table, limits)
+
+  none_is_invented(nearby, table, limits, scale)
+  items_and_edges(nearby, nearby.edges_at(scale))
+  prove table.size + nearby.edges_at(scale) <= limits.max_simplices
 }

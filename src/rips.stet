@@ -62,6 +62,13 @@ pub spec fn length_in(table: [List<F64>], a: Int, b: Int) -> F64? {
   if 0 <= a < table.size and 0 <= b < table[a].size { table[a][b] } else { none }
 }
 
+// Some two items are just this far apart.
+pub spec fn has_length(table: [List<F64>], length: F64) -> Bool {
+  any b in 0..table.size {
+    any a in 0..b { length_in(table, a, b) is some(found) and found == length }
+  }
+}
+
 // The graph's edges are what `pairs.measure` finds in this table.
 pub spec fn is_measured(graph: Graph, table: [List<F64>], max_scale: F64, max_edges: Int) -> Bool {
   graph.links.size == table.size
