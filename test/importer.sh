@@ -28,10 +28,15 @@ fn main() {
   for outline in barcode.outlines(barcode.positions_outlasting(1.5)) {
     if outline is :members(items) { Console.print("{items} of {barcode.groups(1.0)}") }
   }
+
+  small = Limits { ..limits, max_simplices: 7, stop_early: true }
+  stopped = holes.find([0.0, 1.0, 3.0, 7.0], (a, b) => (a - b).abs(), small)
+  Console.print("stopped at {stopped.limits.max_scale}")
 }
 STET
 
 stet release
 test "$(out/main)" = "2 clusters, 3 words counted
 [2] of [[0, 1], [2]]
-[0, 1, 2] of [[0, 1], [2]]"
+[0, 1, 2] of [[0, 1], [2]]
+stopped at 2"
