@@ -74,3 +74,77 @@ README.md or NOTES.md names each of these. I tried them, and they behave as writ
 - The time and memory of about 45 larger sets, of up to 30,000 items: grids, boxes and tubes both in
   order and shuffled, rings, spheres, a torus, networks, bit strings, vectors, and equal distances.
   Apart from those above, each took under 30 s, but for one with 1.7 billion simplices, at 50 s.
+
+## 2027-01-08, a second review, of 91e12a5
+
+One more bug, which is about time. I saw no wrong answer and no panic. The code hasn't changed since
+the review above, so its bug still stands.
+
+### Bug: a large sparse network takes minutes, where seconds would do
+
+**Input.** 100,000 people, each of whom knows up to 8 who joined earlier. Two who know each other are
+1 apart, and all others are infinitely far apart. That makes 903,450 simplices, so it fits.
+
+```stet
+var rng = random.new(1)
+n = 100_000
+knows = List.filled_by(n, b => List.filled_by(min(b, 8), _ => rng.below(b)))
+limits = Limits { max_scale: 1.0, max_simplices: 1_000_000 }
+barcode = holes.find(List.filled_by(n, i => i), (a, b) => {
+  if knows[b].has(a) { 1.0 } else { F64.infinity() }
+}, limits)
+```
+
+**Right answer.** 696,258 loops, whose cycles have at most 7 edges each, in not much more than the
+43 s that it takes to measure the pairs. Given the links, plain Python finds as many loops, with
+cycles of the same total length, in 79 s. A few lines of C++ find a shortest cycle for every edge
+that closes one in 7 s.
+
+**What it did.** It gave that answer after 9.5 minutes. Twice the people take four times as long.
+
+| People | Simplices | Time | With `max_dimension: 1` |
+|-:|-:|-:|-:|
+| 25,000 | 228,000 | 37 s | |
+| 50,000 | 453,000 | 134 s | 15 s |
+| 100,000 | 903,000 | 571 s | 43 s |
+
+A network of 30,000 with a few popular members, and a different length for each link, took 93 s for
+279,000 simplices. Meshes, roads and images of 40,000 items took 3 s.
+
+README.md does say that 20,000 items with random distances take 31 s. But someone with a network of
+friends or citations has just one distance, and the same table has 100,000 points, with 20 times the
+simplices, at 35 s. No limit avoids the wait and still gives the loops.
+
+### For the owner to decide
+
+1. **Stopping early with no scale limit can take 35 times the memory that its answer needs.** That's
+   the ticket's own case: 20,000 items, and no idea of the scale. Take that many random points in a
+   unit cube, and a size limit of 100 million. All three of these give a barcode up to 0.1039.
+
+   | `max_scale` | `stop_early` | Time | Memory |
+   |-:|-|-:|-:|
+   | infinite | on | 77 s | 9.5 GB |
+   | 0.15 | on | 49 s | 368 MB |
+   | the scale that it reaches | off | 26 s | 267 MB |
+
+   README.md gives the cost, at about 100 bytes for each simplex allowed, but under "Speed" and not
+   under "Stopping early". Its table also has 2.6 billion simplices in 244 MB, so a user may well
+   think that a limit of 100 million is modest, and then run out of memory on a laptop.
+
+### What I tried
+
+- 3,845 data sets of 27 to 220 items, which is past the 26 of the review above, against my own
+  textbook reduction. They were hubs with over 64 triangles on an edge, near-multipartite data,
+  rings, spheres in 3 to 5 dimensions, copies, bit strings, porous grids and Klein bottles, with and
+  without ties, and about 4 in 10 stopped early. Births, deaths, order, counts, the scale reached and
+  clusters' members all agreed. Each of 520,000 outlines was closed, present at its birth and filled
+  in just at its death, and living ones showed different holes at the scales that I sampled.
+- The time of outlines on about 45 sets of up to 64,000 items: shells, pipes, foams, tori, grey
+  images and volumes, a Lorenz attractor, clouds in up to 50 dimensions, ratings and networks.
+  Outlining always took less time than finding. I ended two runs after 2 minutes, while they were
+  still finding: a solid grid, in order and shuffled, with billions of tetrahedra.
+- A released program that imports the package. README.md's three examples print what it shows. Also
+  fine: items of a `unique` type, a distance function that prints, fails or calls `find` itself, no
+  items, a scale of -0, the largest size limit, a position picked twice, and outlines from several
+  tasks at once.
+- I didn't try a build for JavaScript or another language.
