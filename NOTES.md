@@ -1,13 +1,7 @@
 # Notes
 
 ## Open questions about the spec
-1. When stopping early, what if the first edge that doesn't fit is as long as some that do? The
-   ticket would keep those, and make their length the scale limit. But that's only part of what the
-   data has at that scale, against rules 1, 4, 6 and 9. So all the edges of that length are left
-   out. Items at 0, 1 and 2 with a size limit of 4 get a scale limit of 0, and not 1.
-2. What if that length is 0, as it is with many copies of an item? Then no scale fits, and a barcode
-   would show copies as separate clusters. So it's refused as too large at scale 0, even when
-   stopping early.
+None.
 
 ## Rules that must always hold
 1. The features are the ones that my data really has, with the right birth and death scales.
@@ -36,6 +30,9 @@
 - With `stop_early`, data that's too large gets the whole barcode up to the longest edge at whose
   length it still fits, or up to 0 if there's no such edge. That's the barcode's scale limit, and
   the one that every rule here goes by. Its other limits are those that were given.
+- When stopping early, edges of equal length are added together or not at all. Items at 0, 1 and 2
+  with a size limit of 4 get a scale limit of 0, and not 1.
+- Data that's too large at scale 0 is refused, even when stopping early.
 - Stopping early takes no longer than being refused and asking again.
 - An open-ended feature outlasts the threshold only once it's seen to, even the last cluster. So a
   threshold above `max_scale` keeps nothing.

@@ -1,6 +1,6 @@
 // Stopping early, on data that's small enough to work out by hand.
 
-import holes { BadDistance, Barcode, Feature, Limits, MaxDimension, TooLarge }
+import holes { BadDistance, Barcode, Death, Feature, Limits, MaxDimension, TooLarge }
 import ./shapes { Point, distance, every_outline, numbers, rectangle }
 
 const line: List<F64> = [0.0, 1.0, 3.0, 7.0]
@@ -129,6 +129,9 @@ test "edges of equal length are added together or not at all" {
   // One edge would fit, but at scale 1 the data has one cluster, and not two.
   even = find_on([0.0, 1.0, 2.0], room_for(4))
   expect even.limits.max_scale == 0.0 and built(even) == [3, 0, 0, 0]
+  unbounded = find_on([0.0, 1.0, 2.0], Limits { ..room_for(4), max_scale: F64.infinity() })
+  expect unbounded.limits.max_scale == 0.0
+  expect unbounded.features.map(feature => feature.death) == List.filled(3, Death.open_ended)
 
   // One diagonal would fit. With a limit of 5, nothing would then show that it had stopped early.
   limits = Limits { ..room_for(each(11..15)), max_scale: each(5.0, 10.0) }
@@ -142,4 +145,10 @@ test "copies of an item that don't fit at scale 0 are still refused" {
 
   barcode = find_on(places, room_for(8))
   expect barcode.limits.max_scale == 0.0 and barcode.groups(0.0) == [[0, 1, 2], [3]]
+}
+
+test "80 copies among 1,000 items are refused at a size limit of a million" {
+  places = numbers(1_000).map(item => F64(max(item - 79, 0)))
+  limits = Limits { ..room_for(1_000_000), max_scale: F64.infinity() }
+  expect find_on(places, limits) fails TooLarge(e) and e.scale == 0.0
 }
