@@ -38,6 +38,9 @@ type Sweep { ledger: Ledger, matrices: List<Matrix> }
 pub fn run(graph: Graph, max_dimension: MaxDimension, max_simplices: Size) -> History {
   require graph.item_count() <= max_simplices
 
+  // Reducing can cost far more than counting, so it's never begun on data that would be refused.
+  proved require graph.size_up_to(max_dimension, graph.edges.size) <= max_simplices
+
   claim if succeeds { result.is_balanced(max_dimension) }
   claim if succeeds {
     every bar in result.bars { is_dated(bar.origin, bar.birth, graph.edges) }
