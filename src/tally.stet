@@ -1,0 +1,122 @@
+// Finds how many edges fit the size limit, by counting their simplices without building them. That
+// takes under a tenth of the time that the sweep does, even where reducing is at its cheapest.
+
+import bitset { BitSet }
+import ./graph { Edge }
+import ./ledger { MaxDimension }
+
+// The items, and how many simplices they may make.
+pub data Budget { item_count: Size, max_dimension: MaxDimension, max_simplices: Size }
+  where item_count <= max_simplices
+
+// Returns how many of the first edges keep within the limit.
+pub fn Budget.count_fitting(self, edges: [Edge]) -> Size {
+  if @is_ample_for(edges) { return edges.size }
+
+  var tally = Tally.new(@item_count), total: Int = @item_count
+  for number, edge in edges {
+    total += tally.add_edge(edge, @max_dimension)
+    if total > @max_simplices { return number }
+  }
+
+  edges.size
+}
+
+// Whether the edges would fit even if each made as many simplices as its ends' degrees allow. This
+// takes almost no time, and settles most data that's far under the limit.
+pub fn Budget.is_ample_for(self, edges: [Edge]) -> Bool {
+  var degrees = List.filled(@item_count, Size(0)), most: Int = @item_count
+  for edge in edges {
+    apexes = min(degrees[edge.a], degrees[edge.b])
+    most += 1
+    if @max_dimension >= 2 { most += apexes }
+    if @max_dimension == 3 { most += apexes * (apexes - 1) / 2 }
+    if most > @max_simplices { return false }
+
+    degrees[edge.a] += 1
+    degrees[edge.b] += 1
+  }
+
+  true
+}
+
+type Tally {
+  neighbors: List<List<Size>>,
+  // A hub has too many neighbors to go through for each of its simplices, so it gets a set of them
+  // too. It's any item whose set takes less memory than its list does.
+  hubs: List<BitSet?>,
+  // Scratch space for each item, which is all false between calls.
+  is_marked: List<Bool>,
+}
+
+fn Tally.new(item_count: Size) -> Tally {
+  Tally {
+    neighbors: List.filled(item_count, List<Size>()),
+    hubs: List.filled(item_count, none),
+    is_marked: List.filled(item_count, false),
+  }
+}
+
+// Returns how many simplices the edge adds. It makes a triangle with each neighbor that its ends
+// share, and a tetrahedron with each two of those that are joined.
+fn Tally.add_edge(edit self, edge: Edge, max_dimension: MaxDimension) -> Int {
+  if max_dimension == 1 { return 1 }
+
+  apexes = @shared_by(edge.a, edge.b)
+  tetrahedra = if max_dimension == 3 { @count_joins(apexes) } else { 0 }
+  @add_neighbor(edge.a, edge.b)
+  @add_neighbor(edge.b, edge.a)
+  1 + apexes.size + tetrahedra
+}
+
+fn Tally.add_neighbor(edit self, item: Size, neighbor: Size) {
+  @neighbors[item].push(neighbor)
+  if edit @hubs[item] is some(set) {
+    set.add(neighbor)
+  } else if @neighbors[item].size > @neighbors.size / 64 {
+    @hubs[item] = BitSet.of(@neighbors[item])
+  }
+}
+
+fn Tally.shared_by(edit self, a: Size, b: Size) -> List<Size> {
+  (few, many) = if @neighbors[a].size < @neighbors[b].size { (a, b) } else { (b, a) }
+  if @hubs[many] is some(set) { return select(@neighbors[few], item => set.has(item)) }
+
+  mark(edit @is_marked, @neighbors[many], true)
+  shared = select(@neighbors[few], item => @is_marked[item])
+  mark(edit @is_marked, @neighbors[many], false)
+  shared
+}
+
+// How many pairs of these items are joined.
+fn Tally.count_joins(edit self, items: [Size]) -> Int {
+  var joins = 0
+  for at, item in items {
+    joins += if @hubs[item] is some(set) {
+      items[..at].count(earlier => set.has(earlier))
+    } else {
+      @neighbors[item].count(neighbor => @is_marked[neighbor])
+    }
+
+    @is_marked[item] = true
+  }
+
+  mark(edit @is_marked, items, false)
+  joins
+}
+
+fn mark(edit is_marked: [Bool], items: [Size], flag: Bool) {
+  for item in items { is_marked[item] = flag }
+}
+
+// This is `filter` without a branch, which the processor would often guess wrongly.
+fn select(items: [Size], is_wanted: fn(Size) -> Bool) -> List<Size> {
+  var wanted = List.filled(items.size, Size(0)), count = 0
+  for item in items {
+    wanted[count] = item
+    count += Int(is_wanted(item))
+  }
+
+  wanted.truncate(count)
+  wanted
+}
