@@ -16,6 +16,7 @@ import ./src/pairs
 import ./src/paths
 import ./src/rips
 import ./src/sweep
+import ./src/tally { Budget }
 
 // A distance: an F64 that's 0 or more, and may be infinite.
 pub type Scale = graph.Scale
@@ -36,7 +37,7 @@ pub type Outline = outlines.Outline
 pub type BadDistance = pairs.BadDistance
 
 // The items make more simplices than `max_simplices`.
-pub type TooLarge = sweep.TooLarge
+pub type TooLarge = tally.TooLarge
 
 pub data Limits {
   // Items that are further apart than this are never joined.
@@ -181,14 +182,18 @@ pub fn find<Item: Any, E>(
   edges =
     pairs.measure(items.size, max_scale, max_simplices, (a, b) => distance(items[a], items[b]))
   nearby = Frozen.of(Graph.new(items.size, edges))
-  barcode_of(nearby, limits) catch TooLarge(refusal) {
-    if not limits.stop_early { fail refusal }
-    barcode_before(refusal, nearby, limits)
-  }
+  budget = budget_of(items.size, limits)
+  refusal = budget.refusal_of(nearby.edges) else return barcode_of(nearby, limits)
+  if not limits.stop_early { fail refusal }
+  barcode_before(refusal, nearby, limits)
 }
 
-// Starts again with just the edges that are shorter than the one that didn't fit. Any of the same
-// length go too, since with only some of them, the features at that scale wouldn't be the data's.
+fn budget_of(item_count: Size, limits: Limits) -> Budget {
+  Budget { item_count, max_dimension: limits.max_dimension, max_simplices: limits.max_simplices }
+}
+
+// Keeps just the edges that are shorter than the one that didn't fit. Any of the same length go
+// too, since with only some of them, the features at that scale wouldn't be the data's.
 fn barcode_before(refusal: TooLarge, take nearby: Frozen<Graph>, limits: Limits) -> Barcode {
   spec measured = (old nearby).value
 
@@ -216,7 +221,7 @@ fn barcode_before(refusal: TooLarge, take nearby: Frozen<Graph>, limits: Limits)
 
   fitting_scale = refusal.fitting_scale() else fail refusal
   shorter = nearby.value.up_to(fitting_scale)
-  drop(nearby)  // This frees its memory for the second sweep.
+  drop(nearby)  // This frees its memory for the sweep.
   lowered = Limits { ..limits, max_scale: shorter.edges.last()?.length else 0.0 }
   prove every table: List<List<F64>> {
     if is_measured(measured, table, limits) and is_true_of(refusal, table, limits) {
@@ -233,35 +238,23 @@ fn barcode_before(refusal: TooLarge, take nearby: Frozen<Graph>, limits: Limits)
 fn barcode_of(frozen: Frozen<Graph>, limits: Limits) -> Barcode {
   spec nearby = frozen.value
   proved require nearby.is_within(limits.max_scale)
+  proved require nearby.links.size <= limits.max_simplices
+    and budget_of(nearby.links.size, limits).allows(nearby.edges)
 
-  claim if succeeds {
-    identical(result.limits, limits) and identical(result.nearby.value, nearby)
-  }
-
-  claim if succeeds {
-    every feature in result.features { has_its_cycle(feature, nearby) }
-  }
-
+  claim identical(result.limits, limits) and identical(result.nearby.value, nearby)
+  claim every feature in result.features { has_its_cycle(feature, nearby) }
   claim every table: List<List<F64>> {
-    if succeeds and is_measured(nearby, table, limits) { is_barcode_of(result, table) }
+    if is_measured(nearby, table, limits) { is_barcode_of(result, table) }
   } by {
-    if succeeds and is_measured(nearby, table, limits) {
+    if is_measured(nearby, table, limits) {
       counts_are_the_datas(result, nearby, table)
       holes_are_the_datas(result, nearby, table)
       items_and_edges(nearby, nearby.edges.size)
     }
   }
 
-  claim every table: List<List<F64>> {
-    if fails TooLarge(e) and is_measured(nearby, table, limits) { is_true_of(e, table, limits) }
-  } by {
-    if fails TooLarge(e) and is_measured(nearby, table, limits) {
-      refusal_is_the_datas(e, nearby, table, limits)
-    }
-  }
-
   History { bars: unsorted, steps } =
-    sweep.run(frozen.value, limits.max_dimension, limits.max_simplices)
+    sweep.run(frozen.value, budget_of(frozen.item_count(), limits))
 
   // The bars come in order of death, which a stable sort keeps.
   var bars = unsorted

@@ -73,7 +73,7 @@ proof fn nothing_is_lost(nearby: Graph, table: [List<F64>], limits: Limits, scal
   spec count = nearby.edges_at(scale)
 
   require is_measured(nearby, table, limits), scale <= limits.max_scale
-  require nearby.size_up_to(limits.max_dimension, count) <= limits.max_simplices
+  require budget_of(table.size, limits).size_with(nearby.edges, count) <= limits.max_simplices
 
   claim every dimension in 0..4 {
     nearby.simplices(dimension, count) == rips.simplices(table, dimension, scale)
@@ -88,7 +88,7 @@ proof fn counts_are_the_datas(barcode: Barcode, nearby: Graph, table: [List<F64>
 
   require is_measured(nearby, table, limits)
   require sweep.are_counts_of(barcode.steps, nearby, limits.max_dimension)
-  require sweep.fits(nearby, limits.max_dimension, limits.max_simplices, nearby.edges.size)
+  require budget_of(table.size, limits).allows(nearby.edges)
 
   claim has_counts_of(barcode, table) and fits_throughout(table, limits)
 
@@ -110,7 +110,7 @@ proof fn holes_are_the_datas(barcode: Barcode, nearby: Graph, table: [List<F64>]
 
   require is_measured(nearby, table, limits)
   require every feature in barcode.features { has_its_cycle(feature, nearby) }
-  require sweep.fits(nearby, limits.max_dimension, limits.max_simplices, nearby.edges.size)
+  require budget_of(table.size, limits).allows(nearby.edges)
 
   claim has_holes_of(barcode, table)
 
@@ -164,8 +164,7 @@ proof fn refusal_is_the_datas(
   limits: Limits,
 ) {
   require is_measured(nearby, table, limits)
-  require refusal.max_simplices == limits.max_simplices
-  require sweep.is_first_over(refusal, nearby, limits.max_dimension)
+  require budget_of(table.size, limits).is_first_over(refusal, nearby.edges)
 
   claim is_true_of(refusal, table, limits)
 
@@ -177,7 +176,7 @@ proof fn refusal_is_the_datas(
 
   prove every scale: Scale {
     every count in 0..nearby.edges_at(scale) + 1 {
-      nearby.size_up_to(limits.max_dimension, count)
+      budget_of(table.size, limits).size_with(nearby.edges, count)
         <= rips.size_up_to(table, limits.max_dimension, scale)
     }
   } by {
@@ -189,7 +188,7 @@ proof fn none_is_invented(nearby: Graph, table: [List<F64>], limits: Limits, sca
   require is_measured(nearby, table, limits)
 
   claim every count in 0..nearby.edges_at(scale) + 1 {
-    nearby.size_up_to(limits.max_dimension, count)
+    budget_of(table.size, limits).size_with(nearby.edges, count)
       <= rips.size_up_to(table, limits.max_dimension, scale)
   } by {
     prove every dimension in 0..4 {

@@ -130,18 +130,16 @@ spec fn is_listed(links: [List<Link>], item: Int, edge: Int) -> Bool {
 }
 
 // How many simplices of one dimension the first `count` edges make.
-pub spec fn Graph.simplices(self, dimension: Int, count: Int) -> Int {
+pub spec fn simplices_of(item_count: Int, edges: [Edge], dimension: Int, count: Int) -> Int {
   opaque
 
-  @cliques_among(dimension + 1, range_list(0, @links.size), count)
+  claim result >= 0
+
+  cliques.count(dimension + 1, range_list(0, item_count), (a, b) => are_joined(edges, count, a, b))
 }
 
-// The same, for all the dimensions up to one.
-pub spec fn Graph.size_up_to(self, max_dimension: Int, count: Int) -> Int {
-  @simplices(0, count)
-    + @simplices(1, count)
-    + (if max_dimension >= 2 { @simplices(2, count) } else { 0 })
-    + if max_dimension >= 3 { @simplices(3, count) } else { 0 }
+pub spec fn Graph.simplices(self, dimension: Int, count: Int) -> Int {
+  simplices_of(@links.size, @edges, dimension, count)
 }
 
 // How many edges are present at a scale. They're the first ones.

@@ -30,7 +30,6 @@ pub data History { bars: List<Bar>, steps: List<Step> }
 
 pub type Ledger {
   pub readonly max_dimension: MaxDimension,
-  pub readonly simplex_count: Size = 0,
   pub readonly now: Step,
   earlier: List<Step> = [],
   pub readonly births: Map<Simplex, Scale> = Map(),
@@ -54,7 +53,7 @@ pub fn Ledger.new(max_dimension: MaxDimension) -> Ledger {
 pub fn Ledger.advance(edit self, scale: Scale) {
   require scale >= @now.scale
 
-  claim @now.scale == scale and @simplex_count == old @simplex_count
+  claim @now.scale == scale
   claim every dimension: Dimension {
     every at: F64 {
       @built_by(dimension, at) == (old self).built_by(dimension, at)
@@ -68,7 +67,6 @@ pub fn Ledger.advance(edit self, scale: Scale) {
 pub fn Ledger.start_feature(edit self, origin: Simplex) {
   require origin.dimension < @max_dimension, not @births.has(origin)
 
-  @simplex_count += 1
   @now.simplices[origin.dimension] += 1
   @births[origin] = @now.scale
 }
@@ -77,7 +75,6 @@ pub fn Ledger.start_feature(edit self, origin: Simplex) {
 // its birth was never alive, and is dropped.
 pub fn Ledger.end_feature(edit self, origin: Simplex) {
   birth = @births.swap_remove(origin) else panic("only a living feature can end")
-  @simplex_count += 1
   @now.simplices[origin.dimension + 1] += 1
   if birth < @now.scale { @ended.push(Bar { origin, birth, death: :at(@now.scale) }) }
 }
@@ -85,7 +82,6 @@ pub fn Ledger.end_feature(edit self, origin: Simplex) {
 // Counts simplices of the highest dimension that end no feature. Nothing that's built could end the
 // features that they start, so those need no more than a count.
 pub fn Ledger.add_leftovers(edit self, count: Size) {
-  @simplex_count += count
   @now.simplices[@max_dimension] += count
   @now.leftovers += count
 }
@@ -179,7 +175,6 @@ pub spec fn Ledger.has_counted(
   @max_dimension == before.max_dimension
     and identical(@earlier, before.earlier)
     and identical(@now.scale, before.now.scale)
-    and @simplex_count == before.simplex_count + items + edges + triangles + tetrahedra
     and @now.simplices[0] == before.now.simplices[0] + items
     and @now.simplices[1] == before.now.simplices[1] + edges
     and @now.simplices[2] == before.now.simplices[2] + triangles

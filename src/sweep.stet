@@ -7,25 +7,7 @@ import ./fence { Fence, has_hole }
 import ./graph { Edge, Graph, Scale, items_and_edges, starts_empty }
 import ./ledger { Bar, Dimension, History, Ledger, MaxDimension, Simplex, Step, built_by, is_dated }
 import ./matrix { Matrix, allows_own_fence }
-
-// `scale` is the least at which there are more than `max_simplices`.
-pub data TooLarge { max_simplices: Size, scale: Scale }
-
-TooLarge is Shown {
-  fn text(self) -> Text {
-    "at scale {@scale} there are more simplices than max_simplices, which is {@max_simplices}"
-  }
-}
-
-// The largest `max_scale` that keeps within the limit, or none if even 0 doesn't.
-pub fn TooLarge.fitting_scale(self) -> Scale? {
-  claim (result is none) == (@scale == 0.0)
-  claim if result is some(fitting) {
-    every scale: Scale { (scale <= fitting) == (scale < @scale) }
-  }
-
-  if @scale > 0.0 { Scale(@scale.nextafter(0.0)) } else { none }
-}
+import ./tally { Budget }
 
 // `matrices[d]` has a row for each simplex of dimension d, and a column for each of dimension
 // d + 1.
@@ -35,33 +17,22 @@ type Sweep { ledger: Ledger, matrices: List<Matrix> }
     origin.dimension < @matrices.size and @matrices[origin.dimension].is_living(origin.number)
   }
 
-pub fn run(graph: Graph, max_dimension: MaxDimension, max_simplices: Size) -> History {
-  require graph.item_count() <= max_simplices
-
+pub fn run(graph: Graph, budget: Budget) -> History {
   // Reducing can cost far more than counting, so it's never begun on data that would be refused.
-  proved require graph.size_up_to(max_dimension, graph.edges.size) <= max_simplices
+  proved require budget.item_count == graph.item_count() and budget.allows(graph.edges)
 
-  claim if succeeds { result.is_balanced(max_dimension) }
-  claim if succeeds {
-    every bar in result.bars { is_dated(bar.origin, bar.birth, graph.edges) }
-  }
-
+  claim result.is_balanced(budget.max_dimension)
+  claim every bar in result.bars { is_dated(bar.origin, bar.birth, graph.edges) }
   claim every limit: Scale {
-    if succeeds and graph.is_within(limit) {
+    if graph.is_within(limit) {
       every bar in result.bars { bar.is_within(limit) }
     }
   }
 
-  claim if succeeds {
-    every bar in result.bars { is_hole_for_life(bar, graph) }
-  }
+  claim every bar in result.bars { is_hole_for_life(bar, graph) }
+  claim are_counts_of(result.steps, graph, budget.max_dimension)
 
-  claim if succeeds { are_counts_of(result.steps, graph, max_dimension) }
-  claim if succeeds { fits(graph, max_dimension, max_simplices, graph.edges.size) }
-  claim if fails TooLarge(e) {
-    e.max_simplices == max_simplices and is_first_over(e, graph, max_dimension)
-  }
-
+  max_dimension = budget.max_dimension
   var complex = Complex.new(graph)
   var sweep = Sweep {
     ledger: Ledger.new(max_dimension),
@@ -89,13 +60,9 @@ pub fn run(graph: Graph, max_dimension: MaxDimension, max_simplices: Size) -> Hi
     invariant sweep.ledger.now.scale
       == if number == 0 { 0.0 } else { graph.edges[number - 1].length }
     invariant has_counts_of(sweep.ledger, graph, number) and sweep.has_fences(graph, number)
-    invariant fits(graph, max_dimension, max_simplices, number)
 
     sweep.ledger.advance(edge.length)
     sweep.add_edge(edit complex, graph, number)
-    if sweep.ledger.simplex_count > max_simplices {
-      fail TooLarge { max_simplices, scale: edge.length }
-    }
   }
 
   proof living_loops_are_holes(sweep, graph, graph.edges.size)
@@ -228,18 +195,4 @@ pub spec fn are_counts_of(steps: [Step], graph: Graph, max_dimension: Int) -> Bo
         == expected(graph, max_dimension, dimension, graph.edges_at(scale))
     }
   }
-}
-
-// Its scale is that of the first edge that goes over the size limit.
-pub spec fn is_first_over(refusal: TooLarge, graph: Graph, max_dimension: Int) -> Bool {
-  any number, edge in graph.edges {
-    refusal.scale == edge.length
-      and fits(graph, max_dimension, refusal.max_simplices, number)
-      and graph.size_up_to(max_dimension, number + 1) > refusal.max_simplices
-  }
-}
-
-// The first `count` edges keep within the size limit, and so do any fewer.
-pub spec fn fits(graph: Graph, max_dimension: Int, max_simplices: Int, count: Int) -> Bool {
-  every fewer in 0..count + 1 { graph.size_up_to(max_dimension, fewer) <= max_simplices }
 }

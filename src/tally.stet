@@ -2,15 +2,45 @@
 // takes under a tenth of the time that the sweep does, even where reducing is at its cheapest.
 
 import bitset { BitSet }
-import ./graph { Edge }
+import ./graph { Edge, Scale, simplices_of }
 import ./ledger { MaxDimension }
+
+// `scale` is the least at which there are more than `max_simplices`.
+pub data TooLarge { max_simplices: Size, scale: Scale }
+
+TooLarge is Shown {
+  fn text(self) -> Text {
+    "at scale {@scale} there are more simplices than max_simplices, which is {@max_simplices}"
+  }
+}
+
+// The largest `max_scale` that keeps within the limit, or none if even 0 doesn't.
+pub fn TooLarge.fitting_scale(self) -> Scale? {
+  claim (result is none) == (@scale == 0.0)
+  claim if result is some(fitting) {
+    every scale: Scale { (scale <= fitting) == (scale < @scale) }
+  }
+
+  if @scale > 0.0 { Scale(@scale.nextafter(0.0)) } else { none }
+}
 
 // The items, and how many simplices they may make.
 pub data Budget { item_count: Size, max_dimension: MaxDimension, max_simplices: Size }
   where item_count <= max_simplices
 
+// Returns none if the edges fit. They have to come shortest first.
+pub fn Budget.refusal_of(self, edges: [Edge]) -> TooLarge? {
+  claim if result is some(refusal) { @is_first_over(refusal, edges) } else { @allows(edges) }
+
+  over = try edges.get(@count_fitting(edges))
+  TooLarge { max_simplices: @max_simplices, scale: over.length }
+}
+
 // Returns how many of the first edges keep within the limit.
 pub fn Budget.count_fitting(self, edges: [Edge]) -> Size {
+  claim result <= edges.size and @fits(edges, result)
+  claim result == edges.size or not @fits(edges, result + 1)
+
   if @is_ample_for(edges) { return edges.size }
 
   var tally = Tally.new(@item_count), total: Int = @item_count
@@ -25,6 +55,8 @@ pub fn Budget.count_fitting(self, edges: [Edge]) -> Size {
 // Whether the edges would fit even if each made as many simplices as its ends' degrees allow. This
 // takes almost no time, and settles most data that's far under the limit.
 pub fn Budget.is_ample_for(self, edges: [Edge]) -> Bool {
+  claim if result { @allows(edges) }
+
   var degrees = List.filled(@item_count, Size(0)), most: Int = @item_count
   for edge in edges {
     apexes = min(degrees[edge.a], degrees[edge.b])
@@ -119,4 +151,27 @@ fn select(items: [Size], is_wanted: fn(Size) -> Bool) -> List<Size> {
 
   wanted.truncate(count)
   wanted
+}
+
+// The claims above are written in these terms.
+
+// How many simplices the items make with the first `count` edges.
+pub spec fn Budget.size_with(self, edges: [Edge], count: Int) -> Int {
+  simplices_of(@item_count, edges, 0, count)
+    + simplices_of(@item_count, edges, 1, count)
+    + (if @max_dimension >= 2 { simplices_of(@item_count, edges, 2, count) } else { 0 })
+    + if @max_dimension >= 3 { simplices_of(@item_count, edges, 3, count) } else { 0 }
+}
+
+pub spec fn Budget.fits(self, edges: [Edge], count: Int) -> Bool {
+  @size_with(edges, count) <= @max_simplices
+}
+
+pub spec fn Budget.allows(self, edges: [Edge]) -> Bool { @fits(edges, edges.size) }
+
+// Its scale is that of the first edge that goes over the size limit.
+pub spec fn Budget.is_first_over(self, refusal: TooLarge, edges: [Edge]) -> Bool {
+  refusal.max_simplices == @max_simplices and any number, edge in edges {
+    refusal.scale == edge.length and @fits(edges, number) and not @fits(edges, number + 1)
+  }
 }

@@ -34,13 +34,12 @@ spec fn Sweep.has_one_more(self, before: Sweep, dimension: Int) -> Bool {
 
 // It has counted the simplices of the first `count` edges, each at its own scale.
 spec fn has_counts_of(counted: Ledger, graph: Graph, count: Int) -> Bool {
-  counted.simplex_count == graph.size_up_to(counted.max_dimension, count)
-    and every dimension: Dimension {
-      every scale: Scale {
-        counted.built_by(dimension, scale)
-          == expected(graph, counted.max_dimension, dimension, min(count, graph.edges_at(scale)))
-      }
+  every dimension: Dimension {
+    every scale: Scale {
+      counted.built_by(dimension, scale)
+        == expected(graph, counted.max_dimension, dimension, min(count, graph.edges_at(scale)))
     }
+  }
 }
 
 proof fn counts_follow(before: Ledger, after: Ledger, graph: Graph, number: Int) {
