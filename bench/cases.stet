@@ -4,11 +4,15 @@
 import holes { BadDistance, Barcode, Kind, Limits, MaxDimension, Scale, TooLarge }
 import unix
 
-// Bad ratings have -1 for the last pair.
-type Shape = hashes | ratings | bad_ratings | vectors
+// Bad ratings have -1 for the last pair. In a network, each person knows up to 8 earlier ones.
+type Shape = hashes | ratings | bad_ratings | vectors | network
 
 // What the distances are worked out from.
-type Source = bits(List<u64>) | cells(List<List<F64>>) | places(List<List<F64>>)
+type Source =
+  | bits(List<u64>)
+  | cells(List<List<F64>>)
+  | places(List<List<F64>>)
+  | friends(List<List<Int>>)
 
 data Job { shape: Shape, count: Size, seed: Int, limits: Limits }
 
@@ -52,6 +56,9 @@ fn source_of(job: Job) -> Source {
       :cells(cells)
     }
     :vectors => :places(List.filled_by(count, _ => draws.unit_vector()))
+    :network => :friends(
+      List.filled_by(count, b => List.filled_by(if b == 0 { 0 } else { 8 }, _ => draws.next() % b))
+    )
   }
 }
 
@@ -60,6 +67,7 @@ fn Source.distance(self, a: Size, b: Size) -> F64 {
     :bits(hashes) => F64((hashes[a] ^ hashes[b]).count_ones())
     :cells(cells) => cells[a][b]
     :places(places) => straight_line(places[a], places[b])
+    :friends(friends) => if friends[b].has(a) { 1.0 } else { F64.infinity() }
   }
 }
 
@@ -67,7 +75,10 @@ fn summary_of(barcode: Barcode) -> Text {
   scale = barcode.limits.max_scale
   built = List.filled_by(4, dimension => barcode.count_simplices(dimension, scale))
   alive = Kind.all.map(kind => barcode.count_alive(kind, scale))
-  "up to {scale.to_fixed(8)}: {built} built, {alive} alive, {barcode.features.size} features"
+  counts = "{built} built, {alive} alive, {barcode.features.size} features"
+  longest = barcode.features.map(feature => feature.cycle.size).max() else 0
+  "up to {scale.to_fixed(8)}: {counts}"
+    + if longest > 0 { ", cycles of up to {longest - 1}" } else { "" }
 }
 
 fn answer_to(job: Job) -> Text {
