@@ -4,8 +4,20 @@
 import holes { BadDistance, Barcode, Kind, Limits, MaxDimension, Scale, TooLarge }
 import unix
 
-// Bad ratings have -1 for the last pair. In a network, each person knows up to 8 earlier ones.
-type Shape = hashes | ratings | bad_ratings | vectors | network
+type Shape =
+  | hashes
+  | ratings
+  // The last pair is -1 apart.
+  | bad_ratings
+  | vectors
+  // Each person knows up to 8 earlier ones, and is 1 away from them.
+  | network
+  // In these, each link has a length of its own. People know 8 earlier ones, or just 2, or 8 of
+  // whom most came very early, or 8 of whom most came just before.
+  | weighted
+  | thin
+  | popular
+  | small_world
 
 // What the distances are worked out from.
 type Source =
@@ -13,6 +25,7 @@ type Source =
   | cells(List<List<F64>>)
   | places(List<List<F64>>)
   | friends(List<List<Int>>)
+  | weighted_friends(List<List<Int>>)
 
 data Job { shape: Shape, count: Size, seed: Int, limits: Limits }
 
@@ -39,6 +52,21 @@ fn Draws.unit_vector(edit self) -> List<F64> {
   vector.map(x => x / length)
 }
 
+// For each person, the earlier ones that they know.
+fn Draws.friends(edit self, shape: Shape, count: Size) -> List<List<Int>> {
+  List.filled_by(count, person => {
+    if person == 0 { return [] }
+    List.filled_by(if shape == :thin { 2 } else { 8 }, _ => {
+      earlier = @next() % person
+      match shape {
+        :popular => earlier * earlier / person * earlier / person
+        :small_world if @next() % 4 > 0 => max(person - 1 - earlier % 10, 0)
+        else => earlier
+      }
+    })
+  })
+}
+
 fn straight_line(a: [F64], b: [F64]) -> F64 {
   var squares = 0.0
   for at, x in a { squares += (x - b[at]) * (x - b[at]) }
@@ -56,9 +84,8 @@ fn source_of(job: Job) -> Source {
       :cells(cells)
     }
     :vectors => :places(List.filled_by(count, _ => draws.unit_vector()))
-    :network => :friends(
-      List.filled_by(count, b => List.filled_by(if b == 0 { 0 } else { 8 }, _ => draws.next() % b))
-    )
+    :network => :friends(draws.friends(shape, count))
+    :weighted | :thin | :popular | :small_world => :weighted_friends(draws.friends(shape, count))
   }
 }
 
@@ -68,6 +95,11 @@ fn Source.distance(self, a: Size, b: Size) -> F64 {
     :cells(cells) => cells[a][b]
     :places(places) => straight_line(places[a], places[b])
     :friends(friends) => if friends[b].has(a) { 1.0 } else { F64.infinity() }
+    :weighted_friends(friends) => if friends[b].has(a) {
+      F64(a * b * 48_271 % 65_537) / 65_537.0
+    } else {
+      F64.infinity()
+    }
   }
 }
 

@@ -11,3 +11,8 @@ check() {
 }
 
 check network 50000 1
+seed=1
+for shape in weighted thin popular small_world; do
+  seed=$((seed + 1))
+  check $shape 30000 $seed
+done

@@ -1,7 +1,8 @@
 import holes { Barcode, Death, Limits, MaxDimension, Outline }
 import random
+import ./large { table_of }
 import ./outlines { pieces_of }
-import ./shapes { Point, along, distance, every_outline, find_among, plenty }
+import ./shapes { Point, along, distance, every_outline, find_among, numbers, plenty }
 
 fn loops_of(barcode: Barcode) -> List<(F64, Death, List<Size>, Outline)> {
   var loops = List<(F64, Death, List<Size>, Outline)>()
@@ -52,6 +53,44 @@ test "a loop that dies by joining an older one has both their rings" {
   expect older == (1.0, :open_ended, [2, 3, 0, 1, 2], :rings([[2, 3, 0, 1, 2]]))
   expect (birth, death) == (2.0, :at(3.0))
   expect has_rings(outline, [[0, 1, 2, 3, 0], [4, 5, 6, 7, 4]])
+}
+
+// The fewest steps from a to b, by edges that were added before the one between them.
+fn steps_before(distances: [List<F64>], a: Size, b: Size) -> Int {
+  newest = (distances[a][b], min(a, b), max(a, b))
+  var reached = Set.of([a]), steps = 0
+  while not reached.has(b) {
+    for from in reached.keys() {
+      for to, length in distances[from] {
+        if (length, min(from, to), max(from, to)) < newest { _ = reached.add(to) }
+      }
+    }
+
+    steps += 1
+  }
+
+  steps
+}
+
+// Items 0 and 1 may be hubs, so that one end of an edge has far more within reach than the other.
+test "a loop's cycle has as few edges as any that its newest edge closes" (
+  seed: u16,
+  has_hubs: Bool,
+  has_ties: Bool,
+) {
+  set_time_limit(120s)
+  var rng = random.new(seed)
+  rarity = 6 + rng.below(10)
+  distances = table_of(40, (a, _) => {
+    if rng.below(if has_hubs and a < 2 { 3 } else { rarity }) > 0 { return F64.infinity() }
+    if has_ties { 1.0 } else { rng.float() }
+  })
+
+  limits = Limits { max_scale: 1.0, max_simplices: plenty }
+  for feature in holes.find(numbers(40), (a, b) => distances[a][b], limits).features {
+    if feature.kind != :loop { continue }
+    expect feature.cycle.size == steps_before(distances, feature.cycle[0], feature.cycle[1]) + 2
+  }
 }
 
 // Their centers and radii. A smaller pore closes sooner.
