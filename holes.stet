@@ -7,7 +7,7 @@ pub module
 part proofs/holes
 
 import ./src/clusters
-import ./src/cycles
+import ./src/cycles { Finder }
 import ./src/fence { had_hole_before, has_hole }
 import ./src/graph { Graph, are_joined, items_and_edges }
 import ./src/ledger { Bar, History, Step, built_by }
@@ -259,7 +259,8 @@ fn barcode_of(frozen: Frozen<Graph>, limits: Limits) -> Barcode {
   // The bars come in order of death, which a stable sort keeps.
   var bars = unsorted
   bars.sort_by(bar => (bar.origin.dimension, bar.birth))
-  features = bars.map(bar => feature_of(frozen.value, bar))
+  var finder = Finder.new(frozen.value)
+  features = bars.map(bar => feature_of(frozen.value, bar, edit finder))
   prove every scale: F64 { counts_agree(features, steps, limits.max_dimension, scale) } by {
     weigh_bars(bars, features, scale)
     weigh_features(features, scale)
@@ -269,7 +270,7 @@ fn barcode_of(frozen: Frozen<Graph>, limits: Limits) -> Barcode {
   Barcode { features, limits, steps, nearby: frozen, bars: Frozen.of(bars) }
 }
 
-fn feature_of(nearby: Graph, bar: Bar) -> Feature {
+fn feature_of(nearby: Graph, bar: Bar, edit finder: Finder) -> Feature {
   claim describes(result, bar)
   claim if ledger.is_dated(bar.origin, bar.birth, nearby.edges)
       and sweep.is_hole_for_life(bar, nearby) {
@@ -279,7 +280,7 @@ fn feature_of(nearby: Graph, bar: Bar) -> Feature {
   }
 
   kind = Kind.all[bar.origin.dimension]
-  cycle = if kind == :loop { cycles.closed_by(nearby, bar.origin.number) } else { [] }
+  cycle = if kind == :loop { finder.closed_by(nearby, bar.origin.number) } else { [] }
   Feature { kind, birth: bar.birth, death: bar.death, cycle }
 }
 

@@ -7,49 +7,90 @@
 
 import ./graph { Edge, Graph, are_joined }
 
-// An item that the search has reached, and the position of the visit that led to it.
-data Visit { item: Size, from: Size? }
+// Searches from both ends of an edge until they meet. In a network, what's within reach multiplies
+// with each step, so two searches that go halfway visit far less than one that goes all the way.
+// It keeps its scratch space from one loop to the next.
+pub type Finder { from_a: Search, from_b: Search }
+
+pub fn Finder.new(graph: Graph) -> Finder {
+  Finder { from_a: Search.new(graph), from_b: Search.new(graph) }
+}
 
 // Returns the items of the shortest cycle that this edge closes, with the first repeated at the
 // end. The edge has to be one that started a loop.
-pub fn closed_by(graph: Graph, edge: Size) -> List<Size> {
+pub fn Finder.closed_by(edit self, graph: Graph, edge: Size) -> List<Size> {
   claim is_cycle(result, graph.edges, edge)
 
-  Edge { a, b, .. } = graph.edges[edge]
-  [a, b] + trace_back(search(graph, a, b, edge))
+  (near_a, near_b) = @meet(graph, edge)
+  [graph.edges[edge].a] + @from_b.path_from(near_b).reversed() + @from_a.path_from(near_a)
 }
 
-// Searches breadth first, by edges older than `before`, until it visits a neighbor of `goal`.
-// Stopping a step short saves the widest round of the search.
-fn search(graph: Graph, start: Size, goal: Size, before: Size) -> List<Visit> {
-  require before < graph.edges.size
-  proved require start != goal and not are_joined(graph.edges, before, goal, start)
-
-  claim is_tree(result, start, graph.edges, before)
-  claim every visit in result { visit.item != goal }
-  claim result.last() is some(visit) and are_joined(graph.edges, before, goal, visit.item)
-
-  beside_goal = Set.of(graph.links_before(goal, before).map(link => link.item))
-  var visits: List<Visit> = [Visit { item: start, from: none }], seen = Set.of([start]), at = 0
-  while at < visits.size {
-    invariant is_tree(visits, start, graph.edges, before)
-    invariant every visit in visits {
-      seen.has(visit.item)
-        and visit.item != goal
-        and not are_joined(graph.edges, before, goal, visit.item)
+// Returns two items that an older edge joins, one from each search. A search takes a whole step at
+// a time, so the first two that are found are on a shortest path.
+fn Finder.meet(edit self, graph: Graph, edge: Size) -> (Size, Size) {
+  @from_a.restart(graph, graph.edges[edge].a)
+  @from_b.restart(graph, graph.edges[edge].b)
+  loop {
+    if @from_a.next_cost <= @from_b.next_cost {
+      if @from_a.step(@from_b, graph, edge) is some((near_a, near_b)) { return (near_a, near_b) }
+    } else {
+      if @from_b.step(@from_a, graph, edge) is some((near_b, near_a)) { return (near_a, near_b) }
     }
+  }
+}
 
-    item = visits[at].item
-    for link in graph.links_before(item, before) {
-      if not seen.add(link.item) { continue }
-      visits.push(Visit { item: link.item, from: at })
-      if beside_goal.has(link.item) { return visits }
-    }
+// An item that a search has reached, and the position of the visit that led to it.
+data Visit { item: Size, from: Size? }
 
-    at += 1
+// A breadth-first search.
+type Search {
+  visits: List<Visit> = [],
+  is_visited: List<Bool>,
+  // Where the last step's visits begin, and how many links their items have.
+  frontier: Size = 0,
+  next_cost: Int = 0,
+}
+
+fn Search.new(graph: Graph) -> Search {
+  Search { is_visited: List.filled(graph.item_count(), false) }
+}
+
+fn Search.restart(edit self, graph: Graph, root: Size) {
+  for visit in @visits { @is_visited[visit.item] = false }
+  @visits.clear()
+  @visits.push(Visit { item: root, from: none })
+  @is_visited[root] = true
+  @frontier = 0
+  @next_cost = graph.links[root].size
+}
+
+// Goes one step further, by edges older than `before`. If one leads to an item that the other
+// search has reached, it stops, and returns that edge's ends with its own first.
+fn Search.step(edit self, other: Search, graph: Graph, before: Size) -> (Size, Size)? {
+  end = @visits.size
+  if @frontier == end {
+    panic("an edge only starts a loop if its ends were already connected")
   }
 
-  panic("an edge only starts a loop if its ends were already connected")
+  for at in @frontier..end {
+    item = @visits[at].item
+    for link in graph.links_before(item, before) {
+      if other.is_visited[link.item] { return (item, link.item) }
+      if @is_visited[link.item] { continue }
+      @is_visited[link.item] = true
+      @visits.push(Visit { item: link.item, from: at })
+    }
+  }
+
+  @frontier = end
+  @next_cost = @visits[end..].sum(visit => graph.links[visit.item].size)
+  none
+}
+
+// The items on the way from one that it has reached back to its root.
+fn Search.path_from(self, item: Size) -> List<Size> {
+  at = @visits.find_where(visit => visit.item == item) else panic("it has reached the item")
+  trace_back(@visits[..at + 1])
 }
 
 // Returns the items on the way from the last visit back to the first.
