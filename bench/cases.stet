@@ -10,6 +10,9 @@ type Shape =
   // The last pair is -1 apart.
   | bad_ratings
   | vectors
+  // Points in a unit cube, as they're drawn, or by their first coordinate.
+  | cube
+  | sorted_cube
   // Each person knows up to 8 earlier ones, and is 1 away from them.
   | network
   // In these, each link has a length of its own. People know 8 earlier ones, or just 2, or 8 of
@@ -52,6 +55,10 @@ fn Draws.unit_vector(edit self) -> List<F64> {
   vector.map(x => x / length)
 }
 
+fn Draws.points(edit self, count: Size) -> List<List<F64>> {
+  List.filled_by(count, _ => List.filled_by(3, _ => @fraction()))
+}
+
 // For each person, the earlier ones that they know.
 fn Draws.friends(edit self, shape: Shape, count: Size) -> List<List<Int>> {
   List.filled_by(count, person => {
@@ -84,6 +91,8 @@ fn source_of(job: Job) -> Source {
       :cells(cells)
     }
     :vectors => :places(List.filled_by(count, _ => draws.unit_vector()))
+    :cube => :places(draws.points(count))
+    :sorted_cube => :places(draws.points(count).sorted_by(point => point[0]))
     :network => :friends(draws.friends(shape, count))
     :weighted | :thin | :popular | :small_world => :weighted_friends(draws.friends(shape, count))
   }
