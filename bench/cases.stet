@@ -10,9 +10,12 @@ type Shape =
   // The last pair is -1 apart.
   | bad_ratings
   | vectors
-  // Points in a unit cube, as they're drawn, or by their first coordinate.
+  // Points in a unit cube, as they're drawn, by their first coordinate, or from the outside in.
   | cube
   | sorted_cube
+  | inward_cube
+  // Each pair that's measured is nearer than all those before it.
+  | countdown
   // Each person knows up to 8 earlier ones, and is 1 away from them.
   | network
   // In these, each link has a length of its own. People know 8 earlier ones, or just 2, or 8 of
@@ -29,6 +32,7 @@ type Source =
   | places(List<List<F64>>)
   | friends(List<List<Int>>)
   | weighted_friends(List<List<Int>>)
+  | countdown(Size)
 
 data Job { shape: Shape, count: Size, seed: Int, limits: Limits }
 
@@ -93,6 +97,9 @@ fn source_of(job: Job) -> Source {
     :vectors => :places(List.filled_by(count, _ => draws.unit_vector()))
     :cube => :places(draws.points(count))
     :sorted_cube => :places(draws.points(count).sorted_by(point => point[0]))
+    :inward_cube =>
+      :places(draws.points(count).sorted_by(point => -straight_line(point, [0.5, 0.5, 0.5])))
+    :countdown => :countdown(count)
     :network => :friends(draws.friends(shape, count))
     :weighted | :thin | :popular | :small_world => :weighted_friends(draws.friends(shape, count))
   }
@@ -103,6 +110,7 @@ fn Source.distance(self, a: Size, b: Size) -> F64 {
     :bits(hashes) => F64((hashes[a] ^ hashes[b]).count_ones())
     :cells(cells) => cells[a][b]
     :places(places) => straight_line(places[a], places[b])
+    :countdown(count) => F64((count - a) * count - b)
     :friends(friends) => if friends[b].has(a) { 1.0 } else { F64.infinity() }
     :weighted_friends(friends) => if friends[b].has(a) {
       F64(a * b * 48_271 % 65_537) / 65_537.0
