@@ -12,7 +12,7 @@ import ./src/fence { had_hole_before, has_hole }
 import ./src/graph { Graph, are_joined, items_and_edges }
 import ./src/ledger { Bar, History, Step, built_by }
 import ./src/outlines
-import ./src/pairs
+import ./src/pairs { Measured }
 import ./src/paths
 import ./src/rips
 import ./src/sweep
@@ -178,14 +178,12 @@ pub fn find<Item: Any, E>(
   Limits { max_scale, max_simplices, .. } = limits
   if items.size > max_simplices { fail TooLarge { max_simplices, scale: 0.0 } }
 
-  // No edge is lost unnoticed: with the items, as many as are kept are already over the limit.
-  edges =
-    pairs.measure(items.size, max_scale, max_simplices, (a, b) => distance(items[a], items[b]))
+  Measured { edges, refusal } =
+    pairs.measure(budget_of(items.size, limits), max_scale, (a, b) => distance(items[a], items[b]))
   nearby = Frozen.of(Graph.new(items.size, edges))
-  budget = budget_of(items.size, limits)
-  refusal = budget.refusal_of(nearby.edges) else return barcode_of(nearby, limits)
-  if not limits.stop_early { fail refusal }
-  barcode_before(refusal, nearby, limits)
+  too_large = refusal else return barcode_of(nearby, limits)
+  if not limits.stop_early { fail too_large }
+  barcode_before(too_large, nearby, limits)
 }
 
 fn budget_of(item_count: Size, limits: Limits) -> Budget {
@@ -211,7 +209,7 @@ fn barcode_before(refusal: TooLarge, take nearby: Frozen<Graph>, limits: Limits)
   claim if refusal.scale == 0.0 { fails TooLarge(e) and identical(e, refusal) }
   claim every table: List<List<F64>> {
     if refusal.scale > 0.0
-        and is_measured(measured, table, limits)
+        and is_cut_from(measured, table, limits)
         and is_true_of(refusal, table, limits) {
       succeeds
         and is_barcode_of(result, table)
@@ -224,7 +222,7 @@ fn barcode_before(refusal: TooLarge, take nearby: Frozen<Graph>, limits: Limits)
   drop(nearby)  // This frees its memory for the sweep.
   lowered = Limits { ..limits, max_scale: shorter.edges.last()?.length else 0.0 }
   prove every table: List<List<F64>> {
-    if is_measured(measured, table, limits) and is_true_of(refusal, table, limits) {
+    if is_cut_from(measured, table, limits) and is_true_of(refusal, table, limits) {
       is_measured(shorter, table, lowered) and is_furthest(lowered.max_scale, table, limits)
     }
   } by {
@@ -249,7 +247,6 @@ fn barcode_of(frozen: Frozen<Graph>, limits: Limits) -> Barcode {
     if is_measured(nearby, table, limits) {
       counts_are_the_datas(result, nearby, table)
       holes_are_the_datas(result, nearby, table)
-      items_and_edges(nearby, nearby.edges.size)
     }
   }
 
@@ -409,7 +406,6 @@ spec fn is_barcode_of(barcode: Barcode, table: [List<F64>]) -> Bool {
 // It keeps the table's edges within the scale limit, and left none out for want of room.
 spec fn has_edges_of(barcode: Barcode, table: [List<F64>]) -> Bool {
   is_measured(barcode.nearby.value, table, barcode.limits)
-    and table.size + barcode.nearby.edges.size <= barcode.limits.max_simplices
 }
 
 // Past the scale limit, the counts are those at the limit.

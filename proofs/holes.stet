@@ -63,24 +63,14 @@ proof fn weigh_steps(steps: [Step], max_dimension: Int, scale: F64) {
       - if max_dimension == 2 { leftovers_by(steps, scale) } else { -leftovers_by(steps, scale) }
 }
 
+// It has all the table's edges within the scale limit.
 spec fn is_measured(nearby: Graph, table: [List<F64>], limits: Limits) -> Bool {
-  rips.is_measured(nearby, table, limits.max_scale, limits.max_simplices)
+  rips.is_measured(nearby, table, limits.max_scale, false)
 }
 
-// If edges were left out for want of room, then with the items, those that were kept are already
-// over the size limit. So within that limit, none was.
-proof fn nothing_is_lost(nearby: Graph, table: [List<F64>], limits: Limits, scale: F64) {
-  spec count = nearby.edges_at(scale)
-
-  require is_measured(nearby, table, limits), scale <= limits.max_scale
-  require budget_of(table.size, limits).size_with(nearby.edges, count) <= limits.max_simplices
-
-  claim every dimension in 0..4 {
-    nearby.simplices(dimension, count) == rips.simplices(table, dimension, scale)
-  } by {
-    items_and_edges(nearby, count)
-    rips.none_is_missed(nearby, table, limits.max_scale, limits.max_simplices, dimension, scale)
-  }
+// It has the shortest of them.
+spec fn is_cut_from(nearby: Graph, table: [List<F64>], limits: Limits) -> Bool {
+  rips.is_measured(nearby, table, limits.max_scale, true)
 }
 
 proof fn counts_are_the_datas(barcode: Barcode, nearby: Graph, table: [List<F64>]) {
@@ -92,16 +82,15 @@ proof fn counts_are_the_datas(barcode: Barcode, nearby: Graph, table: [List<F64>
 
   claim has_counts_of(barcode, table) and fits_throughout(table, limits)
 
-  nothing_is_lost(nearby, table, limits, limits.max_scale)
   prove every scale: Scale {
-    if scale <= limits.max_scale {
-      every dimension in 0..4 {
+    every dimension in 0..4 {
+      if scale <= limits.max_scale {
         nearby.simplices(dimension, nearby.edges_at(scale))
           == rips.simplices(table, dimension, scale)
       }
     }
   } by {
-    nothing_is_lost(nearby, table, limits, scale)
+    rips.none_is_missed(nearby, table, limits.max_scale, false, dimension, scale)
   }
 }
 
@@ -110,11 +99,9 @@ proof fn holes_are_the_datas(barcode: Barcode, nearby: Graph, table: [List<F64>]
 
   require is_measured(nearby, table, limits)
   require every feature in barcode.features { has_its_cycle(feature, nearby) }
-  require budget_of(table.size, limits).allows(nearby.edges)
 
   claim has_holes_of(barcode, table)
 
-  items_and_edges(nearby, nearby.edges.size)
   prove every feature in barcode.features {
     every edge in 0..nearby.edges.size {
       every scale: Scale {
@@ -126,9 +113,7 @@ proof fn holes_are_the_datas(barcode: Barcode, nearby: Graph, table: [List<F64>]
       }
     }
   } by {
-    rips.hole_is_real(
-      nearby, table, limits.max_scale, limits.max_simplices, scale, edge, feature.cycle,
-    )
+    rips.hole_is_real(nearby, table, limits.max_scale, scale, edge, feature.cycle)
   }
 }
 
@@ -147,14 +132,7 @@ proof fn groups_are_the_datas(
   claim rips.are_groups(table, groups, reached(limits, scale))
 
   prove nearby.edges_at(reached(limits, scale)) == count
-  rips.groups_are_real(
-    nearby,
-    table,
-    limits.max_scale,
-    limits.max_simplices,
-    reached(limits, scale),
-    groups,
-  )
+  rips.groups_are_real(nearby, table, limits.max_scale, reached(limits, scale), groups)
 }
 
 proof fn refusal_is_the_datas(
@@ -163,15 +141,15 @@ proof fn refusal_is_the_datas(
   table: [List<F64>],
   limits: Limits,
 ) {
-  require is_measured(nearby, table, limits)
-  require budget_of(table.size, limits).is_first_over(refusal, nearby.edges)
+  require is_cut_from(nearby, table, limits)
+  require budget_of(table.size, limits).is_verdict_on(nearby.edges, refusal)
 
   claim is_true_of(refusal, table, limits)
 
   prove every scale: Scale {
     if scale < refusal.scale { fits(table, limits, scale) }
   } by {
-    nothing_is_lost(nearby, table, limits, scale)
+    rips.none_is_missed(nearby, table, limits.max_scale, true, 0, scale)
   }
 
   prove every scale: Scale {
@@ -185,7 +163,7 @@ proof fn refusal_is_the_datas(
 }
 
 proof fn none_is_invented(nearby: Graph, table: [List<F64>], limits: Limits, scale: F64) {
-  require is_measured(nearby, table, limits)
+  require is_cut_from(nearby, table, limits)
 
   claim every count in 0..nearby.edges_at(scale) + 1 {
     budget_of(table.size, limits).size_with(nearby.edges, count)
@@ -194,9 +172,7 @@ proof fn none_is_invented(nearby: Graph, table: [List<F64>], limits: Limits, sca
     prove every dimension in 0..4 {
       nearby.simplices(dimension, count) <= rips.simplices(table, dimension, scale)
     } by {
-      rips.none_is_invented(
-        nearby, table, limits.max_scale, limits.max_simplices, dimension, count, scale,
-      )
+      rips.none_is_invented(nearby, table, limits.max_scale, true, dimension, count, scale)
     }
   }
 }
@@ -209,7 +185,7 @@ proof fn shorter_is_measured(
   limits: Limits,
   max_scale: Scale,
 ) {
-  require is_measured(nearby, table, limits), max_scale <= limits.max_scale
+  require is_cut_from(nearby, table, limits), max_scale <= limits.max_scale
   require shorter.links.size == nearby.links.size
   require identical(shorter.edges, nearby.edges[..nearby.edges_at(max_scale)])
 
@@ -225,7 +201,7 @@ proof fn none_further_fits(
   limits: Limits,
   scale: Scale,
 ) {
-  require is_measured(nearby, table, limits), is_true_of(refusal, table, limits)
+  require is_cut_from(nearby, table, limits), is_true_of(refusal, table, limits)
   require scale < refusal.scale
   require scale == 0.0 or any edge in nearby.edges { edge.length == scale }
   require every edge in nearby.edges { edge.length <= scale or edge.length >= refusal.scale }

@@ -1,4 +1,5 @@
 import ./pairs
+import ./tally { Budget }
 
 // The corners of a simplex, in order, given the corners of everything that could be a face of it.
 fn corners_of(faces: [Size], corners: [List<Size>]) -> List<Size> {
@@ -7,7 +8,8 @@ fn corners_of(faces: [Size], corners: [List<Size>]) -> List<Size> {
 }
 
 test "every triangle and tetrahedron is built once, with its last edge" (lengths: [u8; 49]) {
-  graph = Graph.new(7, pairs.measure(7, 5.0, 99, (a, b) => F64(lengths[a * 7 + b] % 8)))
+  budget = Budget { item_count: 7, max_dimension: 1, max_simplices: 99 }
+  graph = Graph.new(7, pairs.measure(budget, 5.0, (a, b) => F64(lengths[a * 7 + b] % 8)).edges)
   ends: List<List<Size>> = graph.edges.map(edge => [edge.a, edge.b])
   var complex = Complex.new(graph), triangles = List<List<Size>>()
   var visited = Set<List<Size>>(), redundant = 0

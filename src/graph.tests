@@ -1,7 +1,9 @@
 import ./pairs
+import ./tally { Budget }
 
 fn on_a_line(places: [F64], max_scale: Scale) -> List<Edge> {
-  pairs.measure(places.size, max_scale, 99, (a, b) => (places[a] - places[b]).abs())
+  budget = Budget { item_count: places.size, max_dimension: 1, max_simplices: 99 }
+  pairs.measure(budget, max_scale, (a, b) => (places[a] - places[b]).abs()).edges
 }
 
 test "edges come shortest first, up to and including the limit" {

@@ -1,6 +1,7 @@
 // Measures every pair of items, and keeps those that are near enough to join.
 
 import ./graph { Edge, Scale, has_no_repeats, is_by_length, is_near, is_simple }
+import ./tally { Budget, TooLarge }
 
 // The distance function returned NaN or a negative number for the items at these two positions.
 pub data BadDistance { first: Size, second: Size, distance: F64 }
@@ -11,34 +12,41 @@ BadDistance is Shown {
   }
 }
 
-// Measures each pair once, and returns the edges of up to max_scale, shortest first. If there are
-// more than max_edges, it returns that many of the shortest, and never holds much over twice as
-// many.
+// Edges, shortest first. If there's a refusal, they end at the first that goes over the size limit.
+pub data Measured { edges: List<Edge>, refusal: TooLarge? }
+
+// Measures each pair once, and returns the edges of up to max_scale, as far as the budget allows.
 pub fn measure<E>(
-  item_count: Size,
+  budget: Budget,
   max_scale: Scale,
-  max_edges: Size,
   distance: fn(Size, Size) -> F64 fails E,
-) -> List<Edge> fails E | BadDistance {
+) -> Measured fails E | BadDistance {
+  spec item_count = budget.item_count
+
   // A claim or an invariant that calls `distance` says nothing if that has side effects. So these
   // facts, which a `proved require` needs for every caller, are kept apart from those that do.
-  claim if succeeds { is_by_length(result) and is_simple(result, item_count) }
   claim if succeeds {
-    every edge in result { is_near(edge.length, max_scale) }
+    is_by_length(result.edges) and is_simple(result.edges, item_count)
+  }
+
+  claim if succeeds { budget.is_verdict_on(result.edges, result.refusal) }
+  claim if succeeds {
+    every edge in result.edges { is_near(edge.length, max_scale) }
   }
 
   claim if succeeds {
-    every edge in result {
+    every edge in result.edges {
       distance(edge.a, edge.b) returns length and length == edge.length
     }
   }
 
-  // No distance is bad, and a pair that's near enough is only left out to make room for pairs that
-  // are no further apart.
+  // No distance is bad, and a pair that's near enough is only left out if pairs that are no
+  // further apart are already too many.
   claim if succeeds {
     every b in 0..item_count {
       every a in 0..b {
-        distance(a, b) returns length and accounts_for(result, max_scale, max_edges, a, b, length)
+        distance(a, b) returns length
+          and accounts_for(result.edges, max_scale, result.refusal is not none, a, b, length)
       }
     }
   }
@@ -55,9 +63,9 @@ pub fn measure<E>(
   }
 
   // An infinite distance is always too far.
-  var nearest = Nearest { max_scale, max_edges, cutoff: min(max_scale, F64.max_value()) }
-  for a in 0..item_count {
-    invariant nearest.max_scale == max_scale and nearest.max_edges == max_edges
+  var nearest = Nearest { max_scale, budget, cutoff: min(max_scale, F64.max_value()) }
+  for a in 0..budget.item_count {
+    invariant nearest.max_scale == max_scale and identical(nearest.budget, budget)
     invariant every edge in nearest.edges { edge.a < a and edge.a < edge.b < item_count }
     invariant every edge in nearest.edges {
       distance(edge.a, edge.b) returns known and known == edge.length
@@ -69,8 +77,8 @@ pub fn measure<E>(
       }
     }
 
-    for b in a + 1..item_count {
-      invariant nearest.max_scale == max_scale and nearest.max_edges == max_edges
+    for b in a + 1..budget.item_count {
+      invariant nearest.max_scale == max_scale and identical(nearest.budget, budget)
       invariant every edge in nearest.edges {
         (edge.a < a or (edge.a == a and edge.b < b)) and edge.a < edge.b < item_count
       }
@@ -100,16 +108,34 @@ pub fn measure<E>(
 }
 
 // The edges that have been found so far. None that's longer than the cutoff is needed.
-type Nearest { max_scale: Scale, max_edges: Size, cutoff: Scale, edges: List<Edge> = [] }
-  claim has_no_repeats(@edges) and every edge in @edges { edge.length <= @cutoff }
+type Nearest {
+  max_scale: Scale,
+  budget: Budget,
+  cutoff: Scale,
+  // Whether they're known to go over the budget. Then none that's as long as the cutoff is needed.
+  is_full: Bool = false,
+  edges: List<Edge> = [],
+  // How many edges were left when it last dropped all that it could.
+  kept: Size = 0,
+}
+  claim is_simple(@edges, @budget.item_count) and every edge in @edges { edge.length <= @cutoff }
   claim is_near(@cutoff, @max_scale)
-  claim @cutoff == min(@max_scale, F64.max_value()) or @edges.size >= @max_edges
+  claim if @is_full {
+    not @budget.allows(@edges)
+  } else {
+    @cutoff == min(@max_scale, F64.max_value())
+  }
+
+// Each trim may count up to the size limit. So that an unlucky order of items can't make those
+// counts far outweigh the measuring, it first collects an edge for every so many simplices allowed.
+const simplices_per_edge_held = 16
 
 fn Nearest.add(edit self, edge: Edge) {
   proved require edge.length <= @cutoff
+    and edge.a < edge.b < @budget.item_count
     and every other in @edges { other.a != edge.a or other.b != edge.b }
 
-  claim @max_scale == old @max_scale and @max_edges == old @max_edges
+  claim @max_scale == old @max_scale and identical(@budget, old @budget)
   claim every kept in @edges {
     identical(kept, edge) or any earlier in old @edges { identical(kept, earlier) }
   }
@@ -126,45 +152,56 @@ fn Nearest.add(edit self, edge: Edge) {
     }
   }
 
+  if @is_full and edge.length == @cutoff { return }
   @edges.push(edge)
-  if @edges.size > 2 * @max_edges {
-    keep_shortest(edit @edges, @max_edges)
-    if @edges.last() is some(longest) { @cutoff = longest.length }
+  if @edges.size <= max(2 * @kept, @budget.max_simplices / simplices_per_edge_held) { return }
+
+  if not @budget.is_ample_for(@edges) and keep_shortest(edit @edges, @budget) is some(refusal) {
+    @cutoff = refusal.scale
+    @is_full = true
   }
+
+  @kept = @edges.size
 }
 
-fn Nearest.finish(take self) -> List<Edge> {
-  claim is_by_length(result) and has_no_repeats(result)
-  claim every kept in result {
+fn Nearest.finish(take self) -> Measured {
+  claim is_by_length(result.edges) and is_simple(result.edges, @budget.item_count)
+  claim @budget.is_verdict_on(result.edges, result.refusal)
+  claim every kept in result.edges {
     is_near(kept.length, @max_scale) and any earlier in @edges { identical(kept, earlier) }
   }
 
   claim every a: Size {
     every b: Size {
       every length: F64 {
-        if @has_seen(a, b, length) { accounts_for(result, @max_scale, @max_edges, a, b, length) }
+        if @has_seen(a, b, length) {
+          accounts_for(result.edges, @max_scale, result.refusal is not none, a, b, length)
+        }
       }
     }
   }
 
   var edges = take @edges
-  keep_shortest(edit edges, @max_edges)
-  edges
+  refusal = keep_shortest(edit edges, @budget)
+  Measured { edges, refusal }
 }
 
-fn keep_shortest(edit edges: List<Edge>, count: Size) {
-  claim is_by_length(edges) and edges.size == min(count, old edges.size)
-  claim if has_no_repeats(old edges) { has_no_repeats(edges) }
+fn keep_shortest(edit edges: List<Edge>, budget: Budget) -> TooLarge? {
+  proved require is_simple(edges, budget.item_count)
+
+  claim is_by_length(edges) and is_simple(edges, budget.item_count)
+  claim budget.is_verdict_on(edges, result) and (result is none) == budget.allows(old edges)
   claim every edge in edges {
     any kept in old edges { identical(edge, kept) }
   }
 
   claim every edge in old edges {
-    has_edge(edges, edge.a, edge.b, edge.length) or is_full(edges, count, edge.length)
+    has_edge(edges, edge.a, edge.b, edge.length)
+      or (result is some(refusal) and refusal.scale <= edge.length)
   }
 
   edges.sort_by(edge => edge.length)
-  edges.truncate(count)
+  budget.trim(edit edges)
 }
 
 // The claims above are written in these terms.
@@ -173,16 +210,12 @@ pub spec fn has_edge(edges: [Edge], a: Int, b: Int, length: F64) -> Bool {
   any edge in edges { edge.a == a and edge.b == b and edge.length == length }
 }
 
-// There's no room for an edge of this length.
-pub spec fn is_full(edges: [Edge], max_edges: Int, length: F64) -> Bool {
-  edges.size == max_edges and every edge in edges { edge.length <= length }
-}
-
-// The pair's distance is good. If it's near enough, it has an edge or else there's no room for one.
+// The pair's distance is good. If it's near enough, it has an edge, unless the edges were cut off
+// at or before its length.
 pub spec fn accounts_for(
   edges: [Edge],
   max_scale: F64,
-  max_edges: Int,
+  is_cut: Bool,
   a: Int,
   b: Int,
   length: F64,
@@ -190,7 +223,7 @@ pub spec fn accounts_for(
   length >= 0.0
     and (not is_near(length, max_scale)
       or has_edge(edges, a, b, length)
-      or is_full(edges, max_edges, length))
+      or (is_cut and every edge in edges { edge.length <= length }))
 }
 
 // The pair's distance is good, and it has an edge unless it's known not to be needed.
@@ -198,6 +231,5 @@ spec fn Nearest.has_seen(self, a: Int, b: Int, length: F64) -> Bool {
   length >= 0.0
     and (not is_near(length, @max_scale)
       or has_edge(@edges, a, b, length)
-      or @max_edges == 0
-      or (@edges.size >= @max_edges and @cutoff <= length))
+      or (@is_full and @cutoff <= length))
 }

@@ -1,13 +1,31 @@
-test "only the shortest edges are kept" (lengths: [u8; 64]) {
-  all = measure(8, 200.0, 99, (a, b) => F64(lengths[a * 8 + b]))
+fn room_for(item_count: Size, edge_count: Size) -> Budget {
+  Budget { item_count, max_dimension: 1, max_simplices: item_count + edge_count }
+}
+
+test "only the shortest edges are kept, up to the first that doesn't fit" (lengths: [u8; 64]) {
+  all = measure(room_for(8, 99), 200.0, (a, b) => F64(lengths[a * 8 + b])).edges
   for count in 0..30 {
-    expect measure(8, 200.0, count, (a, b) => F64(lengths[a * 8 + b])) == all.first_items(count)
+    kept = measure(room_for(8, count), 200.0, (a, b) => F64(lengths[a * 8 + b]))
+    expect kept.edges == all.first_items(count + 1)
+    expect kept.refusal?.scale == all.get(count)?.length
   }
+}
+
+test "dropping edges along the way leaves what dropping them at the end would" (
+  lengths: [u8; 256],
+  room: u8,
+  has_ties: Bool,
+) {
+  table = lengths.map(length => F64(if has_ties { length % 4 } else { length }))
+  budget = Budget { item_count: 16, max_dimension: each(2, 3), max_simplices: 16 + Int(room) }
+  var edges = measure(room_for(16, 999), 200.0, (a, b) => table[a * 16 + b]).edges
+  refusal = budget.trim(edit edges)
+  expect measure(budget, 200.0, (a, b) => table[a * 16 + b]) == Measured { edges, refusal }
 }
 
 test "each pair is measured once, with the earlier item first" {
   var asked = List<(Size, Size)>()
-  _ = measure(3, 1.0, 99, (a, b) => {
+  _ = measure(room_for(3, 99), 1.0, (a, b) => {
     asked.push((a, b))
     1.0
   })
@@ -16,12 +34,12 @@ test "each pair is measured once, with the earlier item first" {
 }
 
 test "items that are infinitely far apart are never joined" {
-  expect measure(2, F64.infinity(), 99, (_, _) => F64.infinity()).is_empty()
+  expect measure(room_for(2, 99), F64.infinity(), (_, _) => F64.infinity()).edges.is_empty()
 }
 
 test "a distance that's negative or NaN is refused" {
   bad = each(-1.0, F64.nan(), -F64.infinity())
-  expect measure(3, 5.0, 99, (a, _) => if a == 1 { bad } else { 1.0 }) fails BadDistance {
+  expect measure(room_for(3, 99), 5.0, (a, _) => if a == 1 { bad } else { 1.0 }) fails BadDistance {
     first: 1,
     second: 2,
     ..,

@@ -69,8 +69,9 @@ pub spec fn has_length(table: [List<F64>], length: F64) -> Bool {
   }
 }
 
-// The graph's edges are what `pairs.measure` finds in this table.
-pub spec fn is_measured(graph: Graph, table: [List<F64>], max_scale: F64, max_edges: Int) -> Bool {
+// The graph's edges are what `pairs.measure` finds in this table. They're all those within the
+// scale limit, or if they were cut off, the shortest of those.
+pub spec fn is_measured(graph: Graph, table: [List<F64>], max_scale: F64, is_cut: Bool) -> Bool {
   graph.links.size == table.size
     and (every edge in graph.edges {
       length_in(table, edge.a, edge.b) is some(length)
@@ -80,7 +81,7 @@ pub spec fn is_measured(graph: Graph, table: [List<F64>], max_scale: F64, max_ed
     and every b in 0..table.size {
       every a in 0..b {
         length_in(table, a, b) is some(length)
-          and accounts_for(graph.edges, max_scale, max_edges, a, b, length)
+          and accounts_for(graph.edges, max_scale, is_cut, a, b, length)
       }
     }
 }
@@ -90,12 +91,12 @@ pub proof fn none_is_invented(
   graph: Graph,
   table: [List<F64>],
   max_scale: F64,
-  max_edges: Int,
+  is_cut: Bool,
   dimension: Int,
   count: Int,
   scale: F64,
 ) {
-  require is_measured(graph, table, max_scale, max_edges), count <= graph.edges_at(scale)
+  require is_measured(graph, table, max_scale, is_cut), count <= graph.edges_at(scale)
 
   claim graph.simplices(dimension, count) <= simplices(table, dimension, scale)
 
@@ -109,22 +110,22 @@ pub proof fn none_is_invented(
   )
 }
 
-// They make all that it has, unless there was no room for some edge of that scale.
+// They make all that it has, unless they were cut off at or before that scale.
 pub proof fn none_is_missed(
   graph: Graph,
   table: [List<F64>],
   max_scale: F64,
-  max_edges: Int,
+  is_cut: Bool,
   dimension: Int,
   scale: F64,
 ) {
-  require is_measured(graph, table, max_scale, max_edges), scale <= max_scale
-  require graph.edges_at(scale) < max_edges or table.size == 0
+  require is_measured(graph, table, max_scale, is_cut), scale <= max_scale
+  require not is_cut or graph.edges_at(scale) < graph.edges.size
 
   claim graph.simplices(dimension, graph.edges_at(scale)) == simplices(table, dimension, scale)
 
   count = graph.edges_at(scale)
-  none_is_invented(graph, table, max_scale, max_edges, dimension, count, scale)
+  none_is_invented(graph, table, max_scale, is_cut, dimension, count, scale)
   items = range_list(0, table.size)
   cliques.grows(
     dimension + 1,
@@ -135,23 +136,21 @@ pub proof fn none_is_missed(
   )
 }
 
-// A hole in the graph is one in the data, on the same condition.
+// A hole in the graph is one in the data, if no edges were cut off.
 pub proof fn hole_is_real(
   graph: Graph,
   table: [List<F64>],
   max_scale: F64,
-  max_edges: Int,
   scale: F64,
   edge: Int,
   cycle: [Size],
 ) {
-  require is_measured(graph, table, max_scale, max_edges), scale <= max_scale
-  require graph.edges_at(scale) < max_edges or table.size == 0
+  require is_measured(graph, table, max_scale, false), scale <= max_scale
   require is_cycle(cycle, graph.edges, edge), has_hole(graph, edge, graph.edges_at(scale))
 
   claim is_around_a_hole(table, cycle, scale)
 
-  near_pairs_are_joined(graph, table, max_scale, max_edges, scale)
+  near_pairs_are_joined(graph, table, max_scale, scale)
   prove every triangles: List<[Size; 3]> {
     if every corners in triangles { is_triangle(table, corners, scale) } {
       not chains.is_filled_by(cycle, triangles)
@@ -166,14 +165,12 @@ pub proof fn groups_are_real(
   graph: Graph,
   table: [List<F64>],
   max_scale: F64,
-  max_edges: Int,
   scale: F64,
   groups: [List<Size>],
 ) {
   spec count = graph.edges_at(scale)
 
-  require is_measured(graph, table, max_scale, max_edges), scale <= max_scale
-  require count < max_edges or table.size == 0
+  require is_measured(graph, table, max_scale, false), scale <= max_scale
   require paths.are_groups(groups, table.size, (a, b) => are_joined(graph.edges, count, a, b))
 
   claim are_groups(table, groups, scale)
@@ -207,15 +204,8 @@ pub proof fn groups_are_real(
   }
 }
 
-proof fn near_pairs_are_joined(
-  graph: Graph,
-  table: [List<F64>],
-  max_scale: F64,
-  max_edges: Int,
-  scale: F64,
-) {
-  require is_measured(graph, table, max_scale, max_edges), scale <= max_scale
-  require graph.edges_at(scale) < max_edges or table.size == 0
+proof fn near_pairs_are_joined(graph: Graph, table: [List<F64>], max_scale: F64, scale: F64) {
+  require is_measured(graph, table, max_scale, false), scale <= max_scale
 
   claim every b in 0..table.size {
     every a in 0..b {

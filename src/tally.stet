@@ -28,16 +28,20 @@ pub fn TooLarge.fitting_scale(self) -> Scale? {
 pub data Budget { item_count: Size, max_dimension: MaxDimension, max_simplices: Size }
   where item_count <= max_simplices
 
-// Returns none if the edges fit. They have to come shortest first.
-pub fn Budget.refusal_of(self, edges: [Edge]) -> TooLarge? {
-  claim if result is some(refusal) { @is_first_over(refusal, edges) } else { @allows(edges) }
+// If the edges don't fit, drops those after the first that goes over the limit, and returns the
+// refusal. They have to come shortest first.
+pub fn Budget.trim(self, edit edges: List<Edge>) -> TooLarge? {
+  claim edges.size <= old edges.size and identical(edges, (old edges)[..edges.size])
+  claim @is_verdict_on(edges, result) and (result is not none or edges.size == old edges.size)
 
-  over = try edges.get(@count_fitting(edges))
-  TooLarge { max_simplices: @max_simplices, scale: over.length }
+  fitting = @count_fitting(edges)
+  scale = try edges.get(fitting)?.length
+  edges.truncate(fitting + 1)
+  TooLarge { max_simplices: @max_simplices, scale }
 }
 
 // Returns how many of the first edges keep within the limit.
-pub fn Budget.count_fitting(self, edges: [Edge]) -> Size {
+fn Budget.count_fitting(self, edges: [Edge]) -> Size {
   claim result <= edges.size and @fits(edges, result)
   claim result == edges.size or not @fits(edges, result + 1)
 
@@ -169,9 +173,12 @@ pub spec fn Budget.fits(self, edges: [Edge], count: Int) -> Bool {
 
 pub spec fn Budget.allows(self, edges: [Edge]) -> Bool { @fits(edges, edges.size) }
 
-// Its scale is that of the first edge that goes over the size limit.
-pub spec fn Budget.is_first_over(self, refusal: TooLarge, edges: [Edge]) -> Bool {
-  refusal.max_simplices == @max_simplices and any number, edge in edges {
-    refusal.scale == edge.length and @fits(edges, number) and not @fits(edges, number + 1)
-  }
+// There's no refusal if the edges fit. Otherwise all but the last do, and it has that one's length.
+pub spec fn Budget.is_verdict_on(self, edges: [Edge], verdict: TooLarge?) -> Bool {
+  refusal = verdict else return @allows(edges)
+  edges.size > 0
+    and @fits(edges, edges.size - 1)
+    and not @allows(edges)
+    and refusal.max_simplices == @max_simplices
+    and refusal.scale == edges[edges.size - 1].length
 }
