@@ -9,14 +9,14 @@ part proofs/holes
 import ./src/clusters
 import ./src/cycles { Finder }
 import ./src/fence { had_hole_before, has_hole }
-import ./src/graph { Graph, are_joined, items_and_edges }
+import ./src/graph { Graph, are_joined }
 import ./src/ledger { Bar, History, Step, built_by }
 import ./src/outlines
 import ./src/pairs { Measured }
 import ./src/paths
 import ./src/rips
 import ./src/sweep
-import ./src/tally { Budget }
+import ./src/tally { Budget, more_edges }
 
 // A distance: an F64 that's 0 or more, and may be infinite.
 pub type Scale = graph.Scale
@@ -182,6 +182,12 @@ pub fn find<Item: Any, E>(
     pairs.measure(budget_of(items.size, limits), max_scale, (a, b) => distance(items[a], items[b]))
   nearby = Frozen.of(Graph.new(items.size, edges))
   too_large = refusal else return barcode_of(nearby, limits)
+  prove every table: List<List<F64>> {
+    if is_cut_from(nearby.value, table, limits) { is_true_of(too_large, table, limits) }
+  } by {
+    refusal_is_the_datas(too_large, nearby.value, table, limits)
+  }
+
   if not limits.stop_early { fail too_large }
   barcode_before(too_large, nearby, limits)
 }
@@ -194,6 +200,8 @@ fn budget_of(item_count: Size, limits: Limits) -> Budget {
 // too, since with only some of them, the features at that scale wouldn't be the data's.
 fn barcode_before(refusal: TooLarge, take nearby: Frozen<Graph>, limits: Limits) -> Barcode {
   spec measured = (old nearby).value
+  proved require measured.links.size <= limits.max_simplices
+    and budget_of(measured.links.size, limits).is_verdict_on(measured.edges, refusal)
 
   claim if succeeds { has_other_limits_of(result, limits) }
   claim if succeeds {
@@ -230,6 +238,13 @@ fn barcode_before(refusal: TooLarge, take nearby: Frozen<Graph>, limits: Limits)
     none_further_fits(refusal, measured, table, limits, lowered.max_scale)
   }
 
+  proof more_edges(
+    budget_of(shorter.links.size, limits),
+    shorter.edges,
+    shorter.edges.size,
+    measured.edges,
+    measured.edges.size - 1,
+  )
   barcode_of(Frozen.of(shorter), lowered)
 }
 

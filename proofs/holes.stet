@@ -73,24 +73,52 @@ spec fn is_cut_from(nearby: Graph, table: [List<F64>], limits: Limits) -> Bool {
   rips.is_measured(nearby, table, limits.max_scale, true)
 }
 
+// Within some first edges that fit, and short of any cut, the graph's simplices are the data's.
+proof fn nothing_is_lost(
+  nearby: Graph,
+  table: [List<F64>],
+  limits: Limits,
+  is_cut: Bool,
+  fitting: Int,
+  scale: F64,
+) {
+  spec count = nearby.edges_at(scale)
+
+  require rips.is_measured(nearby, table, limits.max_scale, is_cut), scale <= limits.max_scale
+  require table.size <= limits.max_simplices,
+    budget_of(table.size, limits).fits(nearby.edges, fitting)
+  require count <= fitting, not is_cut or fitting < nearby.edges.size
+
+  claim fits(table, limits, scale) and every dimension in 0..4 {
+    nearby.simplices(dimension, count) == rips.simplices(table, dimension, scale)
+  }
+
+  more_edges(budget_of(table.size, limits), nearby.edges, count, nearby.edges, fitting)
+  prove every dimension in 0..4 {
+    nearby.simplices(dimension, count) == rips.simplices(table, dimension, scale)
+  } by {
+    rips.none_is_missed(nearby, table, limits.max_scale, is_cut, dimension, scale)
+  }
+}
+
 proof fn counts_are_the_datas(barcode: Barcode, nearby: Graph, table: [List<F64>]) {
   spec limits = barcode.limits
 
   require is_measured(nearby, table, limits)
   require sweep.are_counts_of(barcode.steps, nearby, limits.max_dimension)
-  require budget_of(table.size, limits).allows(nearby.edges)
+  require table.size <= limits.max_simplices, budget_of(table.size, limits).allows(nearby.edges)
 
   claim has_counts_of(barcode, table) and fits_throughout(table, limits)
 
   prove every scale: Scale {
-    every dimension in 0..4 {
-      if scale <= limits.max_scale {
+    if scale <= limits.max_scale {
+      fits(table, limits, scale) and every dimension in 0..4 {
         nearby.simplices(dimension, nearby.edges_at(scale))
           == rips.simplices(table, dimension, scale)
       }
     }
   } by {
-    rips.none_is_missed(nearby, table, limits.max_scale, false, dimension, scale)
+    nothing_is_lost(nearby, table, limits, false, nearby.edges.size, scale)
   }
 }
 
@@ -142,6 +170,7 @@ proof fn refusal_is_the_datas(
   limits: Limits,
 ) {
   require is_cut_from(nearby, table, limits)
+  require table.size <= limits.max_simplices
   require budget_of(table.size, limits).is_verdict_on(nearby.edges, refusal)
 
   claim is_true_of(refusal, table, limits)
@@ -149,30 +178,18 @@ proof fn refusal_is_the_datas(
   prove every scale: Scale {
     if scale < refusal.scale { fits(table, limits, scale) }
   } by {
-    rips.none_is_missed(nearby, table, limits.max_scale, true, 0, scale)
+    nothing_is_lost(nearby, table, limits, true, nearby.edges.size - 1, scale)
   }
 
   prove every scale: Scale {
-    every count in 0..nearby.edges_at(scale) + 1 {
-      budget_of(table.size, limits).size_with(nearby.edges, count)
-        <= rips.size_up_to(table, limits.max_dimension, scale)
-    }
-  } by {
-    none_is_invented(nearby, table, limits, scale)
-  }
-}
-
-proof fn none_is_invented(nearby: Graph, table: [List<F64>], limits: Limits, scale: F64) {
-  require is_cut_from(nearby, table, limits)
-
-  claim every count in 0..nearby.edges_at(scale) + 1 {
-    budget_of(table.size, limits).size_with(nearby.edges, count)
-      <= rips.size_up_to(table, limits.max_dimension, scale)
+    if scale >= refusal.scale { not fits(table, limits, scale) }
   } by {
     prove every dimension in 0..4 {
-      nearby.simplices(dimension, count) <= rips.simplices(table, dimension, scale)
+      nearby.simplices(dimension, nearby.edges.size) <= rips.simplices(table, dimension, scale)
     } by {
-      rips.none_is_invented(nearby, table, limits.max_scale, true, dimension, count, scale)
+      rips.none_is_invented(
+        nearby, table, limits.max_scale, true, dimension, nearby.edges.size, scale,
+      )
     }
   }
 }
@@ -186,14 +203,14 @@ proof fn shorter_is_measured(
   max_scale: Scale,
 ) {
   require is_cut_from(nearby, table, limits), max_scale <= limits.max_scale
+  require any edge in nearby.edges { edge.length > max_scale }
   require shorter.links.size == nearby.links.size
   require identical(shorter.edges, nearby.edges[..nearby.edges_at(max_scale)])
 
   claim is_measured(shorter, table, Limits { ..limits, max_scale })
 }
 
-// Below the refusal's scale the data fits, so none of its edges there was left out for want of
-// room.
+// The edges are cut off at the refusal's scale, so none below it was left out.
 proof fn none_further_fits(
   refusal: TooLarge,
   nearby: Graph,
@@ -202,13 +219,9 @@ proof fn none_further_fits(
   scale: Scale,
 ) {
   require is_cut_from(nearby, table, limits), is_true_of(refusal, table, limits)
-  require scale < refusal.scale
+  require scale < refusal.scale, any edge in nearby.edges { edge.length == refusal.scale }
   require scale == 0.0 or any edge in nearby.edges { edge.length == scale }
   require every edge in nearby.edges { edge.length <= scale or edge.length >= refusal.scale }
 
   claim is_furthest(scale, table, limits)
-
-  none_is_invented(nearby, table, limits, scale)
-  items_and_edges(nearby, nearby.edges_at(scale))
-  prove table.size + nearby.edges_at(scale) <= limits.max_simplices
 }

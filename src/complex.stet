@@ -81,7 +81,7 @@ pub fn Complex.add_edge(edit self, graph: Graph) {
     @fan.push(Triangle { apex: link.item, to_a: link.edge, to_b })
   }
 
-  proof edge_completes(graph, @edge_count + 1, apexes(@fan), 2)
+  proof edge_completes(graph.links.size, graph.edges, @edge_count + 1, apexes(@fan), 2)
 
   for at, link in from_b {
     invariant every item, mark in @marks {
@@ -157,7 +157,7 @@ pub fn Complex.add_tetrahedra(edit self, graph: Graph) -> Tetrahedra {
     @sides.push(to_a)
   }
 
-  proof edge_completes(graph, edge_count, corners, 3)
+  proof edge_completes(graph.links.size, graph.edges, edge_count, corners, 3)
   for at, triangle in @fan {
     invariant every item, mark in @marks {
       mark is none or any i in at..corners.size { corners[i] == item }

@@ -5,7 +5,7 @@
 // also filled in at the loop's death, but it can wander, or be in several pieces. This gives a
 // single ring with as few edges as possible, which may outlive its loop.
 
-import ./graph { Edge, Graph, are_joined }
+import ./graph { Edge, Graph, are_joined, has_no_repeats }
 
 // Searches from both ends of an edge until they meet. In a network, what's within reach multiplies
 // with each step, so two searches that go halfway visit far less than one that goes all the way.
@@ -22,15 +22,22 @@ pub fn Finder.closed_by(edit self, graph: Graph, edge: Size) -> List<Size> {
   claim is_cycle(result, graph.edges, edge)
 
   (near_a, near_b) = @meet(graph, edge)
-  [graph.edges[edge].a] + @from_b.path_from(near_b).reversed() + @from_a.path_from(near_a)
+  to_a = @from_a.path_from(near_a)
+  to_b = @from_b.path_from(near_b)
+  proof close_up(graph.edges, edge, to_a, to_b)
+  [graph.edges[edge].a] + to_b.reversed() + to_a
 }
 
 // Returns two items that an older edge joins, one from each search. A search takes a whole step at
 // a time, so the first two that are found are on a shortest path.
 fn Finder.meet(edit self, graph: Graph, edge: Size) -> (Size, Size) {
+  claim @is_searching(graph, edge) and are_joined(graph.edges, edge, result.0, result.1)
+
   @from_a.restart(graph, graph.edges[edge].a)
   @from_b.restart(graph, graph.edges[edge].b)
   loop {
+    invariant @is_searching(graph, edge)
+
     if @from_a.next_cost <= @from_b.next_cost {
       if @from_a.step(@from_b, graph, edge) is some((near_a, near_b)) { return (near_a, near_b) }
     } else {
@@ -50,13 +57,27 @@ type Search {
   frontier: Size = 0,
   next_cost: Int = 0,
 }
+  claim @visits.all_distinct(visit => visit.item)
+  claim every visit in @visits { visit.item < @is_visited.size and @is_visited[visit.item] }
+  claim every item, flag in @is_visited {
+    not flag or any visit in @visits { visit.item == item }
+  }
 
 fn Search.new(graph: Graph) -> Search {
   Search { is_visited: List.filled(graph.item_count(), false) }
 }
 
 fn Search.restart(edit self, graph: Graph, root: Size) {
-  for visit in @visits { @is_visited[visit.item] = false }
+  claim @visits.size == 1 and @visits[0].item == root and @visits[0].from is none
+
+  for at, visit in @visits {
+    invariant every item, flag in @is_visited {
+      not flag or any later in at..@visits.size { @visits[later].item == item }
+    }
+
+    @is_visited[visit.item] = false
+  }
+
   @visits.clear()
   @visits.push(Visit { item: root, from: none })
   @is_visited[root] = true
@@ -67,14 +88,28 @@ fn Search.restart(edit self, graph: Graph, root: Size) {
 // Goes one step further, by edges older than `before`. If one leads to an item that the other
 // search has reached, it stops, and returns that edge's ends with its own first.
 fn Search.step(edit self, other: Search, graph: Graph, before: Size) -> (Size, Size)? {
+  proved require is_tree(@visits, graph.edges, before) and @is_apart_from(other)
+
+  claim is_tree(@visits, graph.edges, before) and @is_apart_from(other)
+  claim @visits[0].item == (old @visits)[0].item
+  claim if result is some((own, others)) { are_joined(graph.edges, before, own, others) }
+
   end = @visits.size
   if @frontier == end {
     panic("an edge only starts a loop if its ends were already connected")
   }
 
   for at in @frontier..end {
+    invariant is_tree(@visits, graph.edges, before) and @is_apart_from(other)
+    invariant @visits[0].item == (old @visits)[0].item
+
     item = @visits[at].item
     for link in graph.links_before(item, before) {
+      invariant is_tree(@visits, graph.edges, before) and @is_apart_from(other)
+      invariant @visits[0].item == (old @visits)[0].item
+        and at < @visits.size
+        and @visits[at].item == item
+
       if other.is_visited[link.item] { return (item, link.item) }
       if @is_visited[link.item] { continue }
       @is_visited[link.item] = true
@@ -89,38 +124,28 @@ fn Search.step(edit self, other: Search, graph: Graph, before: Size) -> (Size, S
 
 // The items on the way from one that it has reached back to its root.
 fn Search.path_from(self, item: Size) -> List<Size> {
-  at = @visits.find_where(visit => visit.item == item) else panic("it has reached the item")
-  trace_back(@visits[..at + 1])
-}
-
-// Returns the items on the way from the last visit back to the first.
-fn trace_back(visits: [Visit]) -> List<Size> {
-  proved require every at, visit in visits {
-    if visit.from is some(from) { from < at }
+  proved require every at, visit in @visits {
+    if visit.from is some(from) { from < at } else { at == 0 }
   }
 
-  proved require visits.all_distinct(visit => visit.item)
-
-  claim result.all_distinct(item => item)
-  claim every item in result {
-    any visit in visits { visit.item == item }
+  claim result.size > 0 and result[0] == item and result[result.size - 1] == @visits[0].item
+  claim result.all_distinct(other => other)
+  claim every other in result {
+    any visit in @visits { visit.item == other }
   }
 
-  claim result.size > 0
-    and any visit in visits { visit.from is none and visit.item == result[result.size - 1] }
-  claim result[0] == visits[visits.size - 1].item
-  claim every i in 1..result.size { leads_back(visits, result[i - 1], result[i]) }
+  claim every i in 1..result.size { leads_back(@visits, result[i - 1], result[i]) }
 
-  var at = visits.size - 1
-  var path: List<Size> = [visits[at].item]
-  while visits[at].from is some(earlier) {
-    invariant 0 <= at < visits.size and path.size > 0 and path[path.size - 1] == visits[at].item
-    invariant every item in path {
-      any later in at..visits.size { visits[later].item == item }
+  var at = @visits.find_where(visit => visit.item == item) else panic("it has reached the item")
+  var path: List<Size> = [item]
+  while @visits[at].from is some(earlier) {
+    invariant 0 <= at < @visits.size and path.size > 0 and path[path.size - 1] == @visits[at].item
+    invariant every other in path {
+      any later in at..@visits.size { @visits[later].item == other }
     }
 
     at = earlier
-    path.push(visits[at].item)
+    path.push(@visits[at].item)
   }
 
   path
@@ -140,15 +165,53 @@ pub spec fn is_cycle(items: [Size], edges: [Edge], edge: Int) -> Bool {
     }
 }
 
-// No item is visited twice. Every visit is to the root, or came from an earlier one along one of
-// the first `count` edges.
-spec fn is_tree(visits: [Visit], root: Size, edges: [Edge], count: Int) -> Bool {
-  visits.all_distinct(visit => visit.item) and every at, visit in visits {
+// Every visit but the first came from an earlier one, along one of the first `count` edges.
+spec fn is_tree(visits: [Visit], edges: [Edge], count: Int) -> Bool {
+  visits.size > 0 and every at, visit in visits {
     if visit.from is some(from) {
       from < at and are_joined(edges, count, visits[from].item, visit.item)
     } else {
-      visit.item == root
+      at == 0
     }
+  }
+}
+
+spec fn Search.is_apart_from(self, other: Search) -> Bool {
+  every visit in @visits {
+    every theirs in other.visits { visit.item != theirs.item }
+  }
+}
+
+// It has a tree of older edges from each end of this one, and no item is in both.
+spec fn Finder.is_searching(self, graph: Graph, edge: Int) -> Bool {
+  0 <= edge < graph.edges.size
+    and is_tree(@from_a.visits, graph.edges, edge)
+    and is_tree(@from_b.visits, graph.edges, edge)
+    and @from_a.visits[0].item == graph.edges[edge].a
+    and @from_b.visits[0].item == graph.edges[edge].b
+    and @from_a.is_apart_from(@from_b)
+}
+
+// It ends at this item, takes only the first `count` edges, and visits no item twice.
+spec fn is_path_to(end: Int, items: [Size], edges: [Edge], count: Int) -> Bool {
+  items.size > 0
+    and items[items.size - 1] == end
+    and items.all_distinct(item => item)
+    and every i in 1..items.size { are_joined(edges, count, items[i - 1], items[i]) }
+}
+
+proof fn close_up(edges: [Edge], edge: Int, to_a: [Size], to_b: [Size]) {
+  require 0 <= edge < edges.size,
+    has_no_repeats(edges),
+    every each_edge in edges { each_edge.a < each_edge.b }
+  require is_path_to(edges[edge].a, to_a, edges, edge), is_path_to(edges[edge].b, to_b, edges, edge)
+  require are_joined(edges, edge, to_a[0], to_b[0]), every item in to_a { not to_b.has(item) }
+
+  claim is_cycle([edges[edge].a] + to_b.reversed() + to_a, edges, edge)
+
+  cycle = [edges[edge].a] + to_b.reversed() + to_a
+  prove every i in 1..cycle.size {
+    cycle[i] == if i <= to_b.size { to_b[to_b.size - i] } else { to_a[i - to_b.size - 1] }
   }
 }
 

@@ -135,7 +135,7 @@ pub spec fn simplices_of(item_count: Int, edges: [Edge], dimension: Int, count: 
 
   claim result >= 0
 
-  cliques.count(dimension + 1, range_list(0, item_count), (a, b) => are_joined(edges, count, a, b))
+  cliques_of(edges, dimension + 1, range_list(0, item_count), count)
 }
 
 pub spec fn Graph.simplices(self, dimension: Int, count: Int) -> Int {
@@ -152,8 +152,12 @@ pub spec fn Graph.edges_at(self, scale: F64) -> Int {
   @edges.find_where(edge => not edge.length <= scale) else @edges.size
 }
 
+pub spec fn cliques_of(edges: [Edge], size: Int, items: [Int], count: Int) -> Int {
+  cliques.count(size, items, (a, b) => are_joined(edges, count, a, b))
+}
+
 pub spec fn Graph.cliques_among(self, size: Int, items: [Int], count: Int) -> Int {
-  cliques.count(size, items, (a, b) => are_joined(@edges, count, a, b))
+  cliques_of(@edges, size, items, count)
 }
 
 // The first `degree` of an item's links are those that it has from the first `count` edges.
@@ -164,13 +168,17 @@ pub spec fn Graph.has_degree(self, item: Int, count: Int, degree: Int) -> Bool {
 }
 
 // These are the items that were joined to both ends of an edge before it was added.
-pub spec fn Graph.are_apexes(self, edge: Int, items: [Int]) -> Bool {
-  0 <= edge < @edges.size
+pub spec fn are_apexes_in(item_count: Int, edges: [Edge], edge: Int, items: [Int]) -> Bool {
+  0 <= edge < edges.size
     and cliques.is_set(items)
-    and (every item in items { 0 <= item < @links.size })
-    and every item in 0..@links.size {
+    and (every item in items { 0 <= item < item_count })
+    and every item in 0..item_count {
       items.has(item)
-        == (are_joined(@edges, edge, item, @edges[edge].a)
-          and are_joined(@edges, edge, item, @edges[edge].b))
+        == (are_joined(edges, edge, item, edges[edge].a)
+          and are_joined(edges, edge, item, edges[edge].b))
     }
+}
+
+pub spec fn Graph.are_apexes(self, edge: Int, items: [Int]) -> Bool {
+  are_apexes_in(@links.size, @edges, edge, items)
 }

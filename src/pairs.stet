@@ -1,7 +1,7 @@
 // Measures every pair of items, and keeps those that are near enough to join.
 
 import ./graph { Edge, Scale, has_no_repeats, is_by_length, is_near, is_simple }
-import ./tally { Budget, TooLarge }
+import ./tally { Budget, TooLarge, more_edges }
 
 // The distance function returned NaN or a negative number for the items at these two positions.
 pub data BadDistance { first: Size, second: Size, distance: F64 }
@@ -154,6 +154,7 @@ fn Nearest.add(edit self, edge: Edge) {
 
   if @is_full and edge.length == @cutoff { return }
   @edges.push(edge)
+  proof more_edges(@budget, old @edges, old @edges.size, @edges, @edges.size)
   if @edges.size <= max(2 * @kept, @budget.max_simplices / simplices_per_edge_held) { return }
 
   if not @budget.is_ample_for(@edges) and keep_shortest(edit @edges, @budget) is some(refusal) {
@@ -201,7 +202,15 @@ fn keep_shortest(edit edges: List<Edge>, budget: Budget) -> TooLarge? {
   }
 
   edges.sort_by(edge => edge.length)
-  budget.trim(edit edges)
+  refusal = budget.trim(edit edges)
+  proof {
+    more_edges(budget, edges, edges.size, old edges, old edges.size)
+    if refusal is none {
+      more_edges(budget, old edges, old edges.size, edges, edges.size)
+    }
+  }
+
+  refusal
 }
 
 // The claims above are written in these terms.

@@ -48,9 +48,9 @@ pub fn run(graph: Graph, budget: Budget) -> History {
   }
 
   proof {
-    items_and_edges(graph, 0)
-    starts_empty(graph, 2)
-    starts_empty(graph, 3)
+    items_and_edges(graph.links.size, graph.edges, 0)
+    starts_empty(graph.links.size, graph.edges, 2)
+    starts_empty(graph.links.size, graph.edges, 3)
   }
 
   for number, edge in graph.edges {

@@ -28,54 +28,69 @@ pub proof fn degree_grows(graph: Graph, item: Int, edge: Int, degree: Int) {
 
 // The last of `count` edges makes a triangle with each of its apexes, and a tetrahedron with each
 // two that are joined.
-pub proof fn edge_completes(graph: Graph, count: Int, apexes: [Int], dimension: Int) {
-  require graph.are_apexes(count - 1, apexes), dimension >= 1
+pub proof fn edge_completes(
+  item_count: Int,
+  edges: [Edge],
+  count: Int,
+  apexes: [Int],
+  dimension: Int,
+) {
+  require is_simple(edges, item_count), are_apexes_in(item_count, edges, count - 1, apexes)
+  require dimension >= 1
 
-  claim graph.simplices(dimension, count)
-    == graph.simplices(dimension, count - 1) + graph.cliques_among(dimension - 1, apexes, count)
+  claim simplices_of(item_count, edges, dimension, count)
+    == simplices_of(item_count, edges, dimension, count - 1)
+      + cliques_of(edges, dimension - 1, apexes, count)
 
   edge = count - 1
-  items = range_list(0, graph.links.size)
-  prove every item in 0..graph.links.size { items[item] == item and items.has(item) }
+  items = range_list(0, item_count)
+  prove every item in 0..item_count { items[item] == item and items.has(item) }
   cliques.one_more_edge(
     dimension + 1,
     items,
-    graph.edges[edge].a,
-    graph.edges[edge].b,
+    edges[edge].a,
+    edges[edge].b,
     apexes,
-    (a, b) => are_joined(graph.edges, edge, a, b),
-    (a, b) => are_joined(graph.edges, count, a, b),
+    (a, b) => are_joined(edges, edge, a, b),
+    (a, b) => are_joined(edges, count, a, b),
   )
 }
 
-pub proof fn starts_empty(graph: Graph, dimension: Int) {
+pub proof fn starts_empty(item_count: Int, edges: [Edge], dimension: Int) {
   require dimension >= 1
 
-  claim graph.simplices(dimension, 0) == 0
+  claim simplices_of(item_count, edges, dimension, 0) == 0
 
   count = 0
   cliques.none_without_edges(
     dimension + 1,
-    range_list(0, graph.links.size),
-    (a, b) => are_joined(graph.edges, count, a, b),
+    range_list(0, item_count),
+    (a, b) => are_joined(edges, count, a, b),
   )
 }
 
-pub proof fn items_and_edges(graph: Graph, count: Int) {
-  require 0 <= count <= graph.edges.size
+pub spec fn apexes_of(item_count: Int, edges: [Edge], edge: Int) -> [Int] {
+  require 0 <= edge < edges.size
+
+  claim are_apexes_in(item_count, edges, edge, result)
+
+  items = range_list(0, item_count)
+  prove every item in 0..item_count { items[item] == item and items.has(item) }
+  beside_a = cliques.beside(edges[edge].a, items, (a, b) => are_joined(edges, edge, a, b))
+  cliques.beside(edges[edge].b, beside_a, (a, b) => are_joined(edges, edge, a, b))
+}
+
+pub proof fn items_and_edges(item_count: Size, edges: [Edge], count: Int) {
+  require is_simple(edges, item_count), 0 <= count <= edges.size
   decreases count
 
-  claim graph.simplices(0, count) == graph.links.size and graph.simplices(1, count) == count
+  claim simplices_of(item_count, edges, 0, count) == item_count
+  claim simplices_of(item_count, edges, 1, count) == count
 
   if count == 0 {
-    starts_empty(graph, 1)
+    starts_empty(item_count, edges, 1)
   } else {
-    edge = graph.edges[count - 1]
-    items = range_list(0, graph.links.size)
-    prove every item in 0..graph.links.size { items[item] == item and items.has(item) }
-    beside_a = cliques.beside(edge.a, items, (a, b) => are_joined(graph.edges, count - 1, a, b))
-    apexes = cliques.beside(edge.b, beside_a, (a, b) => are_joined(graph.edges, count - 1, a, b))
-    edge_completes(graph, count, apexes, 1)
-    items_and_edges(graph, count - 1)
+    edge_completes(item_count, edges, count, apexes_of(item_count, edges, count - 1), 1)
+    items_and_edges(item_count, edges, count - 1)
   }
 }

@@ -57,7 +57,8 @@ proof fn counts_follow(before: Ledger, after: Ledger, graph: Graph, number: Int)
 
   claim has_counts_of(after, graph, number + 1)
 
-  items_and_edges(graph, number)
+  items_and_edges(graph.links.size, graph.edges, number)
+  items_and_edges(graph.links.size, graph.edges, number + 1)
 }
 
 // No triangle of the first `count` edges crosses a fence that the loops' matrix allows, and the
