@@ -36,6 +36,7 @@ fn Finder.meet(edit self, graph: Graph, edge: Size) -> (Size, Size) {
   @from_a.restart(graph, graph.edges[edge].a)
   @from_b.restart(graph, graph.edges[edge].b)
   loop {
+    // The prover can find this itself, but it says why the two paths make one ring.
     invariant @is_searching(graph, edge)
 
     if @from_a.next_cost <= @from_b.next_cost {
@@ -70,14 +71,7 @@ fn Search.new(graph: Graph) -> Search {
 fn Search.restart(edit self, graph: Graph, root: Size) {
   claim @visits.size == 1 and @visits[0].item == root and @visits[0].from is none
 
-  for at, visit in @visits {
-    invariant every item, flag in @is_visited {
-      not flag or any later in at..@visits.size { @visits[later].item == item }
-    }
-
-    @is_visited[visit.item] = false
-  }
-
+  for visit in @visits { @is_visited[visit.item] = false }
   @visits.clear()
   @visits.push(Visit { item: root, from: none })
   @is_visited[root] = true
@@ -100,16 +94,8 @@ fn Search.step(edit self, other: Search, graph: Graph, before: Size) -> (Size, S
   }
 
   for at in @frontier..end {
-    invariant is_tree(@visits, graph.edges, before) and @is_apart_from(other)
-    invariant @visits[0].item == (old @visits)[0].item
-
     item = @visits[at].item
     for link in graph.links_before(item, before) {
-      invariant is_tree(@visits, graph.edges, before) and @is_apart_from(other)
-      invariant @visits[0].item == (old @visits)[0].item
-        and at < @visits.size
-        and @visits[at].item == item
-
       if other.is_visited[link.item] { return (item, link.item) }
       if @is_visited[link.item] { continue }
       @is_visited[link.item] = true
@@ -208,11 +194,6 @@ proof fn close_up(edges: [Edge], edge: Int, to_a: [Size], to_b: [Size]) {
   require are_joined(edges, edge, to_a[0], to_b[0]), every item in to_a { not to_b.has(item) }
 
   claim is_cycle([edges[edge].a] + to_b.reversed() + to_a, edges, edge)
-
-  cycle = [edges[edge].a] + to_b.reversed() + to_a
-  prove every i in 1..cycle.size {
-    cycle[i] == if i <= to_b.size { to_b[to_b.size - i] } else { to_a[i - to_b.size - 1] }
-  }
 }
 
 spec fn leads_back(visits: [Visit], later: Size, earlier: Size) -> Bool {

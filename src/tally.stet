@@ -67,7 +67,6 @@ fn Budget.count_fitting(self, edges: [Edge]) -> Size {
   proof starts_with_items(self, edges)
   for number in 0..edges.size {
     invariant total == @size_with(edges, number) and total <= @max_simplices
-    invariant @max_dimension == 1 or tally.has_edges(@item_count, edges, number)
 
     total += tally.add_edge(self, edges, number)
     if total > @max_simplices { return number }
@@ -84,7 +83,6 @@ pub fn Budget.is_ample_for(self, edges: [Edge]) -> Bool {
   claim if result { @allows(edges) }
 
   var degrees = List.filled(@item_count, Size(0)), most: Int = @item_count
-  proof starts_with_items(self, edges)
   for number, edge in edges {
     invariant @size_with(edges, number) <= most <= @max_simplices
     invariant every item, degree in degrees { degree == degree_of(edges, number, item) }
@@ -228,9 +226,7 @@ fn select(items: [Size], is_wanted: fn(Size) -> Bool) -> List<Size> {
   claim result == items.filter(item => is_wanted(item))
 
   var wanted = List.filled(items.size, Size(0)), count = 0
-  for at, item in items {
-    invariant 0 <= count <= at and wanted[..count] == items[..at].filter(done => is_wanted(done))
-
+  for item in items {
     wanted[count] = item
     count += Int(is_wanted(item))
   }

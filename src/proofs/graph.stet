@@ -61,6 +61,7 @@ pub proof fn starts_empty(item_count: Int, edges: [Edge], dimension: Int) {
 
   claim simplices_of(item_count, edges, dimension, 0) == 0
 
+  // The prover can find this itself, but it's the reason.
   count = 0
   cliques.none_without_edges(
     dimension + 1,

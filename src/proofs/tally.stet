@@ -25,23 +25,22 @@ spec fn joins_among(neighbors: [List<Size>], items: [Size]) -> Int {
 }
 
 proof fn joins_are_cliques(
-  swept: Tally,
+  counter: Tally,
   item_count: Int,
   edges: [Edge],
   count: Int,
   items: [Size],
 ) {
-  require swept.has_edges(item_count, edges, count), every item in items { item < item_count }
+  require counter.has_edges(item_count, edges, count), every item in items { item < item_count }
   decreases items.size
 
-  claim joins_among(swept.neighbors, items) == cliques_of(edges, 2, as_ints(items), count)
+  claim joins_among(counter.neighbors, items) == cliques_of(edges, 2, as_ints(items), count)
 
   if items.last() is some(last) {
     others = items[..items.size - 1]
-    joins_are_cliques(swept, item_count, edges, count, others)
-    prove as_ints(items)[..items.size - 1] == as_ints(others)
+    joins_are_cliques(counter, item_count, edges, count, others)
     prove cliques.beside(last, as_ints(others), (a, b) => are_joined(edges, count, a, b)).size
-      == others.count(other => swept.neighbors[last].has(other))
+      == others.count(other => counter.neighbors[last].has(other))
   }
 }
 
@@ -61,9 +60,9 @@ proof fn starts_with_items(budget: Budget, edges: [Edge]) {
 
   claim budget.size_with(edges, 0) == budget.item_count
 
-  items_and_edges(budget.item_count, edges, 0)
-  starts_empty(budget.item_count, edges, 2)
-  starts_empty(budget.item_count, edges, 3)
+  prove every dimension in 1..4 { simplices_of(budget.item_count, edges, dimension, 0) == 0 } by {
+    starts_empty(budget.item_count, edges, dimension)
+  }
 }
 
 proof fn adds_exactly(budget: Budget, edges: [Edge], number: Int, apexes: [Int]) {
@@ -82,10 +81,6 @@ proof fn adds_exactly(budget: Budget, edges: [Edge], number: Int, apexes: [Int])
   items_and_edges(budget.item_count, edges, count)
   edge_completes(budget.item_count, edges, count, apexes, 2)
   edge_completes(budget.item_count, edges, count, apexes, 3)
-  prove simplices_of(budget.item_count, edges, 2, count)
-    == simplices_of(budget.item_count, edges, 2, number) + apexes.size
-  prove simplices_of(budget.item_count, edges, 3, count)
-    == simplices_of(budget.item_count, edges, 3, number) + joins
 }
 
 // How many of the first `count` edges an item has.
@@ -103,11 +98,6 @@ proof fn few_neighbors(edges: [Edge], count: Int, item: Int, neighbors: [Int]) {
 
   own = edges[..count].filter(edge => edge.a == item or edge.b == item)
   ends = own.map(edge => Int(if edge.a == item { edge.b } else { edge.a }))
-  prove every other in neighbors {
-    any edge in own { edge.joins(other, item) }
-  }
-
-  prove every other in neighbors { ends.has(other) }
   pigeonhole(neighbors, other => other, ends)
 }
 
@@ -137,7 +127,6 @@ proof fn adds_at_most(budget: Budget, edges: [Edge], number: Int, most: Int) {
   few_neighbors(edges, number, edges[number].a, apexes)
   few_neighbors(edges, number, edges[number].b, apexes)
   few_pairs(edges, count, apexes, most)
-  prove cliques_of(edges, 2, apexes, count) <= most * (most - 1) / 2
 }
 
 // More edges never make fewer simplices, whatever order they're in.
