@@ -104,7 +104,7 @@ pub fn Budget.is_ample_for(self, edges: [Edge]) -> Bool {
 type Tally {
   neighbors: List<List<Size>>,
   // A hub has too many neighbors to go through for each of its simplices, so it gets a set of them
-  // too. It's any item whose set takes less memory than its list does.
+  // too. It's any item whose set takes at most four times the memory that its list does.
   hubs: List<BitSet?>,
   // Scratch space for each item, which is all false between calls.
   is_marked: List<Bool>,
@@ -167,7 +167,7 @@ fn Tally.add_neighbor(edit self, item: Size, neighbor: Size) {
   @neighbors[item].push(neighbor)
   if edit @hubs[item] is some(set) {
     set.add(neighbor)
-  } else if @neighbors[item].size > @neighbors.size / 64 {
+  } else if @neighbors[item].size > @neighbors.size / 256 {
     @hubs[item] = BitSet.of(@neighbors[item])
   }
 }

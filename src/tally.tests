@@ -34,7 +34,7 @@ fn sizes_after_each(edges: [Edge], item_count: Size, max_dimension: MaxDimension
 test "the edges that fit are those before the first that goes over the limit" (seed: Seed) {
   set_time_limit(120s)
   edges = edges_from(seed)
-  item_count = each(12, 350, 800)
+  item_count = each(12, 1_400, 3_100)
   max_dimension = each(1..4)
   for number, size in sizes_after_each(edges, item_count, max_dimension) {
     budget = Budget { item_count, max_dimension, max_simplices: size }
