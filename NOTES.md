@@ -33,10 +33,16 @@ None.
 - When stopping early, edges of equal length are added together or not at all. Items at 0, 1 and 2
   with a size limit of 4 get a scale limit of 0, and not 1.
 - Data that's too large at scale 0 is refused, even when stopping early.
-- Stopping early takes no longer than being refused and asking again.
+- A refusal costs about what it takes to measure the pairs and count up to the size limit. Stopping
+  early costs about that plus asking for the scale that it reaches, and takes no longer than being
+  refused and asking again. The size limit doesn't bound the time of data that fits.
+- With no scale limit, 20,000 points in a cube are refused or stop early at 100 million simplices in
+  under 1 GB, whatever their order.
+- A sparse network's loops and voids take at most three times as long as its edges alone.
 - An open-ended feature outlasts the threshold only once it's seen to, even the last cluster. So a
   threshold above `max_scale` keeps nothing.
-- An example cycle is one ring, and may outlive its loop.
+- An example cycle is one ring, and may outlive its loop. It has as few edges as any that the loop's
+  own edge closes. Where several are that short, it may be any of them.
 - A lifetime is the death less the birth, with ordinary rounding.
 - Edges of equal length are added in the order of their items' positions. That can decide which
   example cycle or outline a loop or void gets, but never a birth or a death.

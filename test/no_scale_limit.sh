@@ -9,7 +9,7 @@ for shape in cube sorted_cube; do
   test "$mb" -lt 1000
 done
 
-# Whatever the order, the ties and the dimension, these take under 10 bytes for each simplex allowed.
+# Whatever the order, the ties and the dimension, these take under 10 bytes per simplex allowed.
 seed=1
 for shape in cube sorted_cube inward_cube countdown hashes; do
   for dimension in 2 3; do
