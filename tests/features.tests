@@ -89,6 +89,30 @@ test "five copies of an item are one cluster, with a tetrahedron left over" {
   expect barcode.count_leftovers(0.0) == 1
 }
 
+test "the leftovers are simplices of the highest dimension that's built" {
+  (max_dimension, leftovers) = each((1, [0, 1, 3]), (2, [0, 0, 1]), (3, [0, 0, 0]))
+  limits = Limits { max_scale: 10.0, max_simplices: 1_000, max_dimension }
+  barcode = holes.find(rectangle, distance, limits)
+  expect [3.0, 4.0, 5.0].map(scale => barcode.count_leftovers(scale)) == leftovers
+  expect lives(barcode, :loop) == if max_dimension == 1 { [] } else { [(4.0, :at(5.0))] }
+  expect lives(barcode, :void).is_empty()
+}
+
+test "counts past the scale limit are those at the limit, and below 0 or at NaN they're 0" {
+  barcode = holes.find(rectangle, distance, Limits { max_scale: 4.5, max_simplices: 1_000 })
+  for scale in [100.0, F64.infinity()] {
+    expect Kind.all.map(kind => barcode.count_alive(kind, scale)) == [1, 1, 0]
+    expect numbers(4).map(dimension => barcode.count_simplices(dimension, scale)) == [4, 4, 0, 0]
+    expect barcode.count_leftovers(scale) == 0
+  }
+
+  for scale in [-1.0, F64.nan()] {
+    expect Kind.all.map(kind => barcode.count_alive(kind, scale)) == [0, 0, 0]
+    expect numbers(4).map(dimension => barcode.count_simplices(dimension, scale)) == [0, 0, 0, 0]
+    expect barcode.count_leftovers(scale) == 0
+  }
+}
+
 // Most of the distances tie, so another order of the items is another order of the simplices.
 test "the order of the items changes no birth or death" {
   var rng = random.new(each(0..3)), items = numbers(40)
@@ -117,10 +141,29 @@ test "a bad distance is refused, with the items that have it" {
     == "the distance between items 0 and 4 is -1.5, but has to be 0 or more"
 }
 
+test "of two bad distances, the first to be measured is reported" {
+  limits = Limits { max_scale: 10.0, max_simplices: 1_000, stop_early: each(false, true) }
+  var measured = 0
+  expect holes.find(numbers(4), (a, b) => {
+    measured += 1
+    if (a, b) == (0, 3) { -2.0 } else if (a, b) == (1, 2) { -1.0 } else { 1.0 }
+  }, limits) fails BadDistance(bad) and bad == BadDistance { first: 0, second: 3, distance: -2.0 }
+
+  expect measured == 3
+}
+
 data NoRoute { to: Text }
 
 test "the distance function's own failure reaches the caller" {
   expect holes.find(["Oban", "Skye"], (_, to) => fail NoRoute { to }, up_to(1.0)) fails NoRoute {
     to: "Skye",
   }
+}
+
+test "its own failure reaches the caller even once the data is too large" {
+  limits = Limits { max_scale: 10.0, max_simplices: 10, stop_early: each(false, true) }
+  expect holes.find(numbers(10), (a, b) => {
+    if (a, b) == (8, 9) { fail NoRoute { to: "the last" } }
+    1.0
+  }, limits) fails NoRoute { to: "the last" }
 }

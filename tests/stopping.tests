@@ -95,6 +95,37 @@ test "a loop that's alive where it stops is open-ended, and the threshold goes b
   expect filled.features[4..] == [Feature { ..ring, death: :at(5.0) }]
 }
 
+test "a threshold past where it stopped keeps nothing" {
+  barcode = find_on(line, room_for(7))
+  expect barcode.limits.max_scale == 2.0
+  expect barcode.positions_outlasting(2.0) == [2, 3]
+  expect barcode.outlasting(2.0)
+    == List.filled(2, Feature { kind: :cluster, birth: 0.0, death: :open_ended, cycle: [] })
+  expect barcode.positions_outlasting(2.5).is_empty() and barcode.outlasting(2.5).is_empty()
+}
+
+// Items 0 and 1 are 1 apart, items 2 and 3 are 2 apart, and no others are ever joined.
+fn two_pairs(max_simplices: Size, stop_early: Bool) -> Barcode {
+  holes.find(
+    numbers(4),
+    (a, b) => if (a, b) == (0, 1) { 1.0 } else if (a, b) == (2, 3) { 2.0 } else { F64.infinity() },
+    Limits { max_scale: F64.infinity(), max_simplices, stop_early },
+  )
+}
+
+test "pairs that are never joined take up no room, even with no scale limit" {
+  whole = two_pairs(6, stop_early: true)
+  expect whole.limits.max_scale == F64.infinity()
+  expect whole.groups(F64.infinity()) == [[0, 1], [2, 3]]
+
+  stopped = two_pairs(5, stop_early: true)
+  expect stopped.limits.max_scale == 1.0
+  expect stopped.groups(F64.infinity()) == [[0, 1], [2], [3]]
+
+  expect two_pairs(5, stop_early: false) fails TooLarge(e)
+    and e == TooLarge { max_simplices: 5, scale: 2.0 }
+}
+
 test "a void stays open until there's room for all that its last edge completes" {
   max_simplices = each(34, 35)
   barcode = holes.find(
