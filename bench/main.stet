@@ -1,91 +1,95 @@
-// Times the package on a cloud of random points. Given a noise threshold, it also times outlining
-// the features that outlast it. Given a size limit, it stops early, or is refused and asks again.
+// Prints a line with the package's answer for some data, and then a line with what it cost. The
+// scripts in test/ and slow/ check both.
 
-import holes { Barcode, Limits, MaxDimension, Scale, TooLarge }
-import math { tau }
-import random
+import cli
+import holes { BadDistance, Barcode, Kind, Limits, MaxDimension, Scale, TooLarge }
+import unix
+import ./shapes { Shape, Source }
 
-// In a tangle, every pair has an unrelated random distance from 0 to 1. It's the hardest case,
-// since so many features are alive at once.
-type Shape = sphere | torus | cube | tangle
-
-data Point { x: F64, y: F64, z: F64 }
-data Job { shape: Shape, count: Size, limits: Limits, threshold: Scale? }
-
-fn point_in(shape: Shape, edit rng: random.Rng) -> Point {
-  if shape == :torus {
-    (around, through) = (tau * rng.float(), tau * rng.float())
-    radius = 2.0 + through.cos()
-    return Point { x: radius * around.cos(), y: radius * around.sin(), z: through.sin() }
-  }
-
-  if shape != :sphere {
-    return Point { x: rng.float(), y: rng.float(), z: rng.float() }
-  }
-
-  (x, y, z) = (rng.normal(), rng.normal(), rng.normal())
-  radius = x.hypot(y).hypot(z)
-  Point { x: x / radius, y: y / radius, z: z / radius }
+// Times the package on data that's drawn from a seed.
+data Job {
+  shape: Shape,
+  items: Size,
+  seed: Int = 1,
+  max_scale: Scale?,  // infinite if it's left out
+  max_simplices: Size = 100_000_000_000,
+  max_dimension: MaxDimension = 3,
+  stop_early: Bool,  // if the data is too large, go as far as fits
+  ask_again: Bool,   // if it's refused, ask again with the scale that fits
+  outline: Scale?,   // also outline the features that outlast this threshold
 }
 
-fn distance(shape: Shape, a: Point, b: Point) -> F64 {
-  if shape == :tangle { return (a.x * b.y * 1e6).floor_mod(1.0) }
-  ((a.x - b.x).powi(2) + (a.y - b.y).powi(2) + (a.z - b.z).powi(2)).sqrt()
-}
+Job is cli.Cli { shape as "SHAPE", outline as "--outline THRESHOLD" }
 
-fn read_job() -> Job? {
-  args = Env.args()
-  [shape, count, max_scale, max_dimension] = args.first_items(4) else return none
-  var limits = Limits {
-    max_scale: try Scale.of(try max_scale.to_float()),
-    max_simplices: 100_000_000_000,
-    max_dimension: try MaxDimension.of(try max_dimension.to_int()),
+fn barcode_of(job: Job) -> Barcode {
+  Job { items, max_simplices, max_dimension, stop_early, .. } = job
+  source = shapes.draw(job.shape, items, job.seed)
+  limits = Limits {
+    max_scale: job.max_scale else F64.infinity(),
+    max_simplices,
+    max_dimension,
+    stop_early,
   }
 
-  var threshold: Scale? = none
-  match args[4..] {
-    [] => {}
-    [text] => threshold = try Scale.of(try text.to_float())
-    [way, size] if way.text() is "stop" | "retry" => {
-      limits.stop_early = way.text() == "stop"
-      limits.max_simplices = try Size.of(try size.to_int())
-    }
-    else => return none
-  }
-
-  Job {
-    shape: try Shape.from_name(shape.text()),
-    count: try Size.of(try count.to_int()),
-    limits,
-    threshold,
-  }
-}
-
-fn barcode_of(job: Job, points: [Point]) -> Barcode {
-  holes.find(points, (a, b) => distance(job.shape, a, b), job.limits) catch TooLarge(refusal) {
+  find_in(source, items, limits) catch TooLarge(refusal) {
+    if not job.ask_again { fail refusal }
     max_scale = refusal.fitting_scale() else fail refusal
-    holes.find(points, (a, b) => distance(job.shape, a, b), Limits { ..job.limits, max_scale })
+    find_in(source, items, Limits { ..limits, max_scale })
   }
+}
+
+// Whether or not the call fails, this panics unless it measured as many pairs as there are.
+fn find_in(source: Source, count: Size, limits: Limits) -> Barcode {
+  var measured = 0
+  barcode = holes.find(List.filled_by(count, item => Size(item)), (a, b) => {
+    measured += 1
+    source.distance(a, b)
+  }, limits) catch e {
+    check_measured(measured, count)
+    fail e
+  }
+
+  check_measured(measured, count)
+  barcode
+}
+
+fn check_measured(measured: Int, count: Size) {
+  if measured != count * (count - 1) / 2 { panic("each pair is measured once") }
+}
+
+fn summary_of(barcode: Barcode) -> Text {
+  scale = barcode.limits.max_scale
+  built = List.filled_by(4, dimension => barcode.count_simplices(dimension, scale))
+  alive = Kind.all.map(kind => barcode.count_alive(kind, scale))
+  counts = "{built} built, {alive} alive, {barcode.features.size} features"
+  longest = barcode.features.map(feature => feature.cycle.size).max() else 0
+  "up to {scale.to_fixed(8)}: {counts}"
+    + if longest > 0 { ", cycles of up to {longest - 1}" } else { "" }
+}
+
+// The processor time and the peak memory, since the program started.
+fn print_cost() {
+  :ok(user, system, peak) = Process.resource_usage() else panic("the cost can't be read")
+  Console.print("{(user + system) / 1_000} ms {peak / 1_000_000} MB")
 }
 
 fn main() -> u8 {
-  job = read_job() else {
-    Log.line("usage: bench sphere|torus|cube|tangle COUNT MAX_SCALE MAX_DIMENSION [THRESHOLD]")
-    Log.line("In place of a threshold, give a size limit as stop|retry MAX_SIMPLICES.")
-    return 2
+  job = cli.read<Job>("bench") catch e { return cli.report(e) }
+  barcode = barcode_of(job) catch e {
+    Console.print(match e {
+      TooLarge(refusal) => "too large at {refusal.scale.to_fixed(8)}"
+      BadDistance(bad) => "{bad.first} and {bad.second} are {bad.distance} apart"
+    })
+
+    print_cost()
+    return 0
   }
 
-  var rng = random.new(1)
-  points = List.filled_by(job.count, _ => point_in(job.shape, edit rng))
-  start = Clock.monotonic()
-  barcode = barcode_of(job, points)
-  elapsed = Clock.monotonic() - start
-  built = List.filled_by(4, dimension => barcode.count_simplices(dimension, job.limits.max_scale))
-  Console.print("{built} simplices, {barcode.features.size} features, {elapsed.ms()} ms")
-  if job.threshold is some(threshold) {
-    found = Clock.monotonic()
-    outlines = barcode.outlines(barcode.positions_outlasting(threshold))
-    Console.print("{outlines.size} outlines, {(Clock.monotonic() - found).ms()} ms")
+  Console.print(summary_of(barcode))
+  print_cost()
+  if job.outline is some(threshold) {
+    Console.print("{barcode.outlines(barcode.positions_outlasting(threshold)).size} outlines")
+    print_cost()
   }
 
   0

@@ -1,18 +1,21 @@
 #!/bin/sh
 # On 20,000 items, stopping early finds as much as being refused and asking again, and is no slower.
+# A run takes only a second or two, so the times are totals over three cubes.
 set -eu
+. bench/run.sh
 
-work=$(mktemp -d)
-trap 'rm -rf "$work"' EXIT
-stet build bench/main.stet -o "$work/bench"
+cube="cube --items 20000 --max-scale 2 --max-simplices 200000"
+again_ms=0
+stopping_ms=0
+for seed in 1 2 3; do
+  run $cube --seed $seed --ask-again
+  again_ms=$((again_ms + ms))
+  test "${answer%% at *}" != "too large"
+  counts=${answer#*: }  # The two ways give different scale limits for the same edges.
 
-# The benchmark prints its counts of simplices and features, and then a time.
-is_no_slower() {
-  for way in stop retry; do "$work/bench" cube 20000 2 3 "$way" 200000; done > "$work/times"
-  cat "$work/times"
-  awk '{ ms[NR] = $(NF - 1) } END { exit !(NR == 2 && ms[1] <= ms[2]) }' "$work/times"
-}
+  run $cube --seed $seed --stop-early
+  stopping_ms=$((stopping_ms + ms))
+  test "${answer#*: }" = "$counts"
+done
 
-# Other scripts run beside this one, and can slow just one of the two runs, so it gets three tries.
-is_no_slower || is_no_slower || is_no_slower
-test "$(sed 's/, [0-9]* ms$//' "$work/times" | uniq | wc -l)" -eq 1
+test "$stopping_ms" -le "$again_ms"
