@@ -1,5 +1,5 @@
 import holes { Barcode, Death, Limits, MaxDimension, Outline }
-import ./shapes { every_outline, plenty }
+import ./support/calls { every_outline, plenty }
 
 fn on_a_line(places: [F64], max_scale: F64, max_dimension: MaxDimension = 3) -> Barcode {
   limits = Limits { max_scale, max_simplices: plenty, max_dimension }

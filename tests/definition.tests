@@ -1,104 +1,20 @@
-import bitset { BitSet }
-import holes { Barcode, Death, Feature, Kind, Limits, MaxDimension, Outline }
-import ./model { Model, rank }
-import ./outlines { check_outlines }
-import ./shapes { numbers, plenty }
-import ./textbook { simplices_of }
+import holes { Barcode, Limits, MaxDimension }
+import ./support/calls { plenty }
+import ./support/model { Model }
+import ./support/model_checks { check_with_model }
+import ./support/shapes { numbers }
+import ./support/textbook { lives_of, simplices_of }
 
 // With so few lengths, most edges tie with others.
 type Length = Int where 0 <= it <= 5
 type ItemCount = Int where 0 <= it <= 8
 
-fn compare(model: Model, max_scale: Int, max_dimension: MaxDimension) -> Barcode {
+fn find_and_check(model: Model, max_scale: Int, max_dimension: MaxDimension) -> Barcode {
   limits = Limits { max_scale: F64(max_scale), max_simplices: plenty, max_dimension }
   barcode = holes.find(numbers(model.distances.size), (a, b) => model.distances[a][b], limits)
   expect barcode.limits == limits
-  check_barcode(model, barcode, max_scale)
+  check_with_model(model, barcode, max_scale)
   barcode
-}
-
-// Compares all that the package says with the model, at every whole scale up to the limit.
-pub fn check_barcode(model: Model, barcode: Barcode, max_scale: Int) {
-  scales = numbers(max_scale + 1).map(n => F64(n))
-  for at, scale in scales {
-    check_counts(model, barcode, scale)
-    check_groups(model, barcode, scale)
-    check_cycles_are_distinct_holes(model, barcode, scale)
-    for later in scales[at..] { check_survivors(model, barcode, scale, later) }
-  }
-
-  check_members(model, barcode, scales)
-  check_outlines(simplices_of(model.distances, barcode.limits.max_scale), barcode)
-  for feature in barcode.features {
-    expect feature.kind.dimension < barcode.limits.max_dimension and scales.has(feature.birth)
-    if feature.death is :at(death) { expect scales.has(death) and feature.birth < death }
-    if feature.kind == :loop {
-      check_cycle(model, feature)
-    } else {
-      expect feature.cycle.is_empty()
-    }
-  }
-
-  expect barcode.features.is_sorted_by(feature => {
-    death = if feature.death is :at(scale) { scale } else { F64.infinity() }
-    (feature.kind.dimension, feature.birth, death)
-  })
-}
-
-// These numbers, for every two scales, settle the birth and death of every feature.
-fn check_survivors(model: Model, barcode: Barcode, from: F64, to: F64) {
-  for kind in Kind.all[..barcode.limits.max_dimension] {
-    expect barcode.features.count(f => f.kind == kind and f.is_alive_at(from) and f.is_alive_at(to))
-      == model.surviving(kind.dimension, from, to)
-  }
-}
-
-fn check_counts(model: Model, barcode: Barcode, scale: F64) {
-  highest = barcode.limits.max_dimension
-  built = numbers(4).map(dimension => barcode.count_simplices(dimension, scale))
-  expect built == numbers(4).map(d => if d <= highest { model.simplices(d, scale).size } else { 0 })
-
-  var alive = Kind.all.map(kind => barcode.count_alive(kind, scale)) + [0]
-  alive[highest] += barcode.count_leftovers(scale)
-  expect alive[0] - alive[1] + alive[2] - alive[3] == built[0] - built[1] + built[2] - built[3]
-}
-
-fn check_groups(model: Model, barcode: Barcode, scale: F64) {
-  expect barcode.groups(scale) == model.groups(length => length <= scale)
-  expect barcode.groups(scale).size == barcode.count_alive(:cluster, scale)
-}
-
-fn check_members(model: Model, barcode: Barcode, scales: [F64]) {
-  var expected = List<(Outline, Death)>()
-  for scale in scales[1..] {
-    for group in model.dying(scale) { expected.push((:members(group), :at(scale))) }
-  }
-
-  for group in model.groups(length => length <= barcode.limits.max_scale) {
-    expected.push((:members(group), :open_ended))
-  }
-
-  count = barcode.features.count(feature => feature.kind == :cluster)
-  outlines = barcode.outlines(List.filled_by(count, at => at))
-  expect List.filled_by(count, at => (outlines[at], barcode.features[at].death)) == expected
-}
-
-fn check_cycle(model: Model, feature: Feature) {
-  cycle = feature.cycle
-  expect cycle.size >= 5 and cycle.first() == cycle.last()
-  expect Set.of(cycle).size == cycle.size - 1
-  expect BitSet.of(model.simplices(1, feature.birth)).has_all(edges_of(cycle))
-}
-
-// No living loop's cycle is filled in by triangles, and nor is any sum of them.
-fn check_cycles_are_distinct_holes(model: Model, barcode: Barcode, scale: F64) {
-  loops = barcode.features.filter(f => f.kind == :loop and f.is_alive_at(scale))
-  filled = model.boundaries(2, scale)
-  expect rank(filled + loops.map(f => edges_of(f.cycle))) == rank(filled) + loops.size
-}
-
-fn edges_of(cycle: [Size]) -> BitSet {
-  BitSet.of(List.filled_by(cycle.size - 1, i => Size((1 << cycle[i]) + (1 << cycle[i + 1]))))
 }
 
 test "any small data agrees with the definition" (
@@ -107,7 +23,7 @@ test "any small data agrees with the definition" (
   max_scale: Length,
   max_dimension: MaxDimension,
 ) {
-  _ = compare(Model.new(count, (a, b) => F64(lengths[a * 8 + b])), max_scale, max_dimension)
+  _ = find_and_check(Model.new(count, (a, b) => F64(lengths[a * 8 + b])), max_scale, max_dimension)
 }
 
 // Generated data is too small to have many voids.
@@ -115,9 +31,23 @@ test "tangled data agrees with the definition" {
   set_time_limit(120s)
   var ended_voids = 0
   for seed in 0..30 {
-    barcode = compare(Model.at_random(seed, 12, 9), 9, 3)
+    barcode = find_and_check(Model.at_random(seed, 12, 9), 9, 3)
     ended_voids += barcode.features.count(f => f.kind == :void and f.death is :at(_))
   }
 
   expect ended_voids > 30
+}
+
+test "the textbook algorithm agrees with the definition" {
+  model = Model.at_random(each(0..5), 11, 6)
+  lives = lives_of(simplices_of(model.distances, 5.0))
+  for dimension in 0..3 {
+    for to in 0..6 {
+      for from in 0..=to {
+        expect model.surviving(dimension, F64(from), F64(to)) == lives.count(life => {
+          life.dimension == dimension and life.birth <= F64(from) and F64(to) < life.death
+        })
+      }
+    }
+  }
 }

@@ -1,8 +1,8 @@
 // The proofs say nothing about a call that panics, so these try the ends of each range.
 
 import holes { BadDistance, Barcode, Limits, TooLarge }
-import ./large { compare, table_of }
-import ./shapes { numbers }
+import ./support/shapes { numbers, table_of }
+import ./support/textbook_checks { check_with_textbook }
 
 type Pick = Int where 0 <= it <= 7
 
@@ -18,7 +18,7 @@ const extremes: List<F64> = [
 ]
 
 test "extreme distances and scales have the textbook's features" (picks: [Pick; 81], limit: Pick) {
-  _ = compare(table_of(9, (a, b) => extremes[picks[a * 9 + b]]), extremes[limit])
+  _ = check_with_textbook(table_of(9, (a, b) => extremes[picks[a * 9 + b]]), extremes[limit])
 }
 
 test "a threshold of 0 drops nothing" (picks: [Pick; 81], limit: Pick) {

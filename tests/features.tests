@@ -1,6 +1,7 @@
 import holes { BadDistance, Barcode, Death, Kind, Limits }
 import random
-import ./shapes { Point, around, distance, numbers, octahedron, plenty, rectangle }
+import ./support/calls { plenty }
+import ./support/shapes { Point, around, distance, numbers, octahedron, rectangle }
 
 fn up_to(max_scale: F64) -> Limits { Limits { max_scale, max_simplices: plenty } }
 

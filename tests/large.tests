@@ -1,57 +1,14 @@
 // Data that's too large for the model. The shortcut for tetrahedra treats an edge's first 64
 // triangles differently from the rest, so most of these have edges with more than that.
 
-import holes { Barcode, Death, Limits }
+import holes { Limits }
 import random
-import ./outlines { check_outlines }
-import ./shapes { Point, around, distance, numbers }
-import ./textbook { Life, lives_of, simplices_of }
+import ./support/calls { plenty }
+import ./support/shapes { Point, around, distance, numbers, table_of }
+import ./support/textbook { Life }
+import ./support/textbook_checks { check_with_textbook, lives_in }
 
 type Seed = Int where 0 <= it <= 1_000_000
-
-const no_limit = 1_000_000_000
-
-// `length` is asked about each pair once, with the earlier item first.
-pub fn table_of(count: Size, length: fn(Size, Size) -> F64) -> List<List<F64>> {
-  var distances = List.filled(count, List.filled(count, 0.0))
-  for b in 0..count {
-    for a in 0..b {
-      distances[a][b] = length(a, b)
-      distances[b][a] = distances[a][b]
-    }
-  }
-
-  distances
-}
-
-fn lives_in(barcode: Barcode) -> List<Life> {
-  barcode.features.map(feature => Life {
-    dimension: feature.kind.dimension,
-    birth: feature.birth,
-    death: if feature.death is :at(scale) { scale } else { F64.infinity() },
-  })
-}
-
-// Compares every birth, death and count with the textbook's, checks the outlines, and returns the
-// features.
-pub fn compare(distances: [List<F64>], max_scale: F64) -> List<Life> {
-  simplices = simplices_of(distances, max_scale)
-  lives = lives_of(simplices)
-  for max_dimension in 1..4 {
-    limits = Limits { max_scale, max_simplices: no_limit, max_dimension }
-    barcode = holes.find(numbers(distances.size), (a, b) => distances[a][b], limits)
-    expect lives_in(barcode) == lives.filter(life => life.dimension < max_dimension)
-    if max_dimension == 3 { check_outlines(simplices, barcode) }
-    for dimension in 0..=max_dimension {
-      for scale in [0.0, max_scale / 2.0, max_scale] {
-        expect barcode.count_simplices(dimension, scale)
-          == simplices[dimension].count(simplex => simplex.scale <= scale)
-      }
-    }
-  }
-
-  lives
-}
 
 // The most triangles that come with one edge, counting only those whose other edges are shorter.
 fn widest_fan(distances: [List<F64>], max_scale: F64) -> Int {
@@ -84,7 +41,9 @@ test "hubs in a tangle have the textbook's features" (seed: Seed, has_ties: Bool
   })
 
   expect widest_fan(distances, 10.0) > 80
-  expect compare(distances, 10.0).count(life => life.dimension == 2 and life.death <= 10.0) > 64
+  expect check_with_textbook(distances, 10.0)
+      .count(life => life.dimension == 2 and life.death <= 10.0)
+    > 64
 }
 
 // Items 0 and 1 are hubs, which reach a dense core first and then a sparse rim. So the triangles on
@@ -103,7 +62,7 @@ test "a void is ended by an edge's late triangles" {
   })
 
   expect widest_fan(distances, 9.0) == core + 20
-  expect compare(distances, 9.0).any(life => life.dimension == 2 and life.death == 9.0)
+  expect check_with_textbook(distances, 9.0).any(life => life.dimension == 2 and life.death == 9.0)
 }
 
 // So many holes are alive at once that a dying one's first cycle goes around several older ones.
@@ -111,7 +70,8 @@ test "a tangle has the textbook's features" {
   set_time_limit(120s)
   var rng = random.new(each(0..5))
   lengths = each(20, 1_000)
-  lives = compare(table_of(45, (_, _) => F64(1 + rng.below(lengths)) / F64(lengths)), 0.55)
+  lives =
+    check_with_textbook(table_of(45, (_, _) => F64(1 + rng.below(lengths)) / F64(lengths)), 0.55)
   expect lives.count(life => life.dimension == 2 and life.death <= 0.55) > 50
 }
 
@@ -119,7 +79,7 @@ test "a cloud of points has the textbook's features" (seed: Seed) {
   set_time_limit(120s)
   var rng = random.new(seed)
   points = List.filled_by(150, _ => Point { x: rng.float(), y: rng.float(), z: rng.float() })
-  lives = compare(table_of(points.size, (a, b) => distance(points[a], points[b])), 0.3)
+  lives = check_with_textbook(table_of(points.size, (a, b) => distance(points[a], points[b])), 0.3)
   expect lives.count(life => life.dimension == 1) > 10
 }
 
@@ -128,7 +88,7 @@ test "a large ring has the features that theory gives it" {
   set_time_limit(120s)
   var items = numbers(198), rng = random.new(1)
   rng.shuffle(edit items)
-  limits = Limits { max_scale: 67.0, max_simplices: no_limit }
+  limits = Limits { max_scale: 67.0, max_simplices: plenty }
   lives = lives_in(holes.find(items, (a, b) => around(198, a, b), limits))
   expect lives.filter(life => life.dimension > 0)
     == [Life { dimension: 1, birth: 1.0, death: 66.0 }]
@@ -140,5 +100,5 @@ test "a ring's equal voids are outlined as different holes" {
   var items = numbers(30), rng = random.new(each(0..3))
   rng.shuffle(edit items)
   distances = table_of(30, (a, b) => around(30, items[a], items[b]))
-  expect compare(distances, each(10.0, 11.0)).count(life => life.dimension == 2) == 9
+  expect check_with_textbook(distances, each(10.0, 11.0)).count(life => life.dimension == 2) == 9
 }

@@ -1,8 +1,8 @@
 import holes { Barcode, Death, Limits, MaxDimension, Outline }
 import random
-import ./large { table_of }
-import ./outlines { pieces_of }
-import ./shapes { Point, along, distance, every_outline, find_among, numbers, plenty }
+import ./support/calls { every_outline, find_among, plenty }
+import ./support/outline_checks { pieces_of }
+import ./support/shapes { Point, along, distance, numbers, table_of }
 
 fn loops_of(barcode: Barcode) -> List<(F64, Death, List<Size>, Outline)> {
   var loops = List<(F64, Death, List<Size>, Outline)>()

@@ -1,8 +1,9 @@
 import holes { Kind, Limits, Scale }
 import math { tau }
 import random
-import ./model { Model }
-import ./shapes { Point, distance, numbers, plenty, rectangle }
+import ./support/calls { plenty }
+import ./support/model { Model }
+import ./support/shapes { Point, distance, numbers, rectangle }
 
 fn lasting_kinds(points: [Point], max_scale: Scale, threshold: Scale) -> List<Kind> {
   barcode = holes.find(points, distance, Limits { max_scale, max_simplices: plenty })

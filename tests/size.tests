@@ -1,7 +1,8 @@
 import holes { Barcode, Limits, MaxDimension, TooLarge }
-import ./definition { check_barcode }
-import ./model { Model }
-import ./shapes { distance, every_outline, numbers, rectangle }
+import ./support/calls { every_outline }
+import ./support/model { Model }
+import ./support/model_checks { check_with_model }
+import ./support/shapes { distance, numbers, rectangle }
 
 test "the size limit counts every simplex, and may be met exactly" {
   _ = holes.find(rectangle, distance, Limits { max_scale: 9.0, max_simplices: 15 })
@@ -74,7 +75,7 @@ fn check_stopping(model: Model, limits: Limits) {
   expect numbers(4).sum(dimension => barcode.count_simplices(dimension, F64.infinity()))
     <= limits.max_simplices
   expect barcode.groups(F64.infinity()) == barcode.groups(max_scale)
-  check_barcode(model, barcode, max_scale.to_int() else panic("the distances are finite"))
+  check_with_model(model, barcode, max_scale.to_int() else panic("the distances are finite"))
 
   again = find_in(model, Limits { ..limits, max_scale, stop_early: false })
   expect barcode.features == again.features and every_outline(barcode) == every_outline(again)

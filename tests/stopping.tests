@@ -1,7 +1,8 @@
 // Stopping early, on data that's small enough to work out by hand.
 
 import holes { BadDistance, Barcode, Death, Feature, Limits, MaxDimension, TooLarge }
-import ./shapes { Point, distance, every_outline, numbers, rectangle }
+import ./support/calls { every_outline }
+import ./support/shapes { distance, numbers, rectangle }
 
 const line: List<F64> = [0.0, 1.0, 3.0, 7.0]
 

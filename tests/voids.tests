@@ -1,5 +1,6 @@
 import holes { Barcode, Death, Limits, Outline }
-import ./shapes { along, distance, every_outline, find_among, numbers, octahedron, plenty }
+import ./support/calls { every_outline, find_among, plenty }
+import ./support/shapes { along, distance, numbers, octahedron }
 
 fn voids_of(barcode: Barcode) -> List<(F64, Death, Outline)> {
   var voids = List<(F64, Death, Outline)>()

@@ -1,9 +1,4 @@
-// Data and helpers that several of the test files use.
-
-import holes { Barcode, Limits, MaxDimension, Outline }
-
-// A size limit that no test reaches.
-pub const plenty = 10_000_000
+// Data that several of the test files use. It calls nothing of the package's.
 
 pub data Point { x: F64, y: F64 = 0.0, z: F64 = 0.0 }
 
@@ -41,24 +36,15 @@ pub fn along(path: [Int], length: F64) -> List<Pair> {
   List.filled_by(path.size - 1, at => Pair { a: path[at], b: path[at + 1], length })
 }
 
-// Any pair that isn't listed is `otherwise` apart.
-pub fn find_among(
-  count: Size,
-  pairs: [Pair],
-  otherwise: F64,
-  max_scale: F64,
-  max_dimension: MaxDimension = 3,
-) -> Barcode {
-  holes.find(
-    numbers(count),
-    (a, b) => {
-      pairs.first_where(pair => min(pair.a, pair.b) == a and max(pair.a, pair.b) == b)?.length
-        else otherwise
-    },
-    Limits { max_scale, max_simplices: plenty, max_dimension },
-  )
-}
+// `length` is asked about each pair once, with the earlier item first.
+pub fn table_of(count: Size, length: fn(Size, Size) -> F64) -> List<List<F64>> {
+  var distances = List.filled(count, List.filled(count, 0.0))
+  for b in 0..count {
+    for a in 0..b {
+      distances[a][b] = length(a, b)
+      distances[b][a] = distances[a][b]
+    }
+  }
 
-pub fn every_outline(barcode: Barcode) -> List<Outline> {
-  barcode.outlines(List.filled_by(barcode.features.size, position => position))
+  distances
 }

@@ -1,9 +1,8 @@
 // The textbook algorithm: list every simplex, sort them by scale, and reduce each column by earlier
 // ones. It takes no shortcut, and calls nothing of the package's. It can manage far more items than
-// the model can, and is itself compared with the model below.
+// the model can, and tests/definition.tests compares the two.
 
 import bitset { BitSet }
-import ./model { Model }
 
 // A simplex's items are in rising order.
 pub data Simplex { items: List<Size>, scale: F64 }
@@ -67,18 +66,4 @@ fn pair_up(rows: [Simplex], columns: [Simplex]) -> Map<Size, Size> {
   }
 
   enders
-}
-
-test "the textbook algorithm agrees with the definition" {
-  model = Model.at_random(each(0..5), 11, 6)
-  lives = lives_of(simplices_of(model.distances, 5.0))
-  for dimension in 0..3 {
-    for to in 0..6 {
-      for from in 0..=to {
-        expect model.surviving(dimension, F64(from), F64(to)) == lives.count(life => {
-          life.dimension == dimension and life.birth <= F64(from) and F64(to) < life.death
-        })
-      }
-    }
-  }
 }

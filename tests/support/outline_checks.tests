@@ -3,7 +3,7 @@
 
 import bitset { BitSet }
 import holes { Barcode, Feature, Kind, Outline }
-import ./shapes { every_outline }
+import ./calls { every_outline }
 import ./textbook { Simplex }
 
 // A chain has the positions of some simplices in the textbook's list.
