@@ -1,8 +1,7 @@
-import holes { Barcode, Limits, MaxDimension }
-import ./support/calls { plenty }
+import holes { Barcode, MaxDimension }
+import ./support/calls { find_in_table, up_to }
 import ./support/model { Model }
 import ./support/model_checks { check_with_model }
-import ./support/shapes { numbers }
 import ./support/textbook { lives_of, simplices_of }
 
 // With so few lengths, most edges tie with others.
@@ -10,8 +9,8 @@ type Length = Int where 0 <= it <= 5
 type ItemCount = Int where 0 <= it <= 8
 
 fn find_and_check(model: Model, max_scale: Int, max_dimension: MaxDimension) -> Barcode {
-  limits = Limits { max_scale: F64(max_scale), max_simplices: plenty, max_dimension }
-  barcode = holes.find(numbers(model.distances.size), (a, b) => model.distances[a][b], limits)
+  limits = up_to(F64(max_scale), max_dimension)
+  barcode = find_in_table(model.distances, limits)
   expect barcode.limits == limits
   check_with_model(model, barcode, max_scale)
   barcode

@@ -1,6 +1,7 @@
 // The proofs say nothing about a call that panics, so these try the ends of each range.
 
-import holes { BadDistance, Barcode, Limits, TooLarge }
+import holes { BadDistance, Limits, TooLarge }
+import ./support/calls { find_in_table }
 import ./support/shapes { numbers, table_of }
 import ./support/textbook_checks { check_with_textbook }
 
@@ -17,13 +18,17 @@ const extremes: List<F64> = [
   F64.infinity(),
 ]
 
+fn table_from(picks: [Pick; 81]) -> List<List<F64>> {
+  table_of(9, (a, b) => extremes[picks[a * 9 + b]])
+}
+
 test "extreme distances and scales have the textbook's features" (picks: [Pick; 81], limit: Pick) {
-  _ = check_with_textbook(table_of(9, (a, b) => extremes[picks[a * 9 + b]]), extremes[limit])
+  _ = check_with_textbook(table_from(picks), extremes[limit])
 }
 
 test "a threshold of 0 drops nothing" (picks: [Pick; 81], limit: Pick) {
   limits = Limits { max_scale: extremes[limit], max_simplices: Size.largest() }
-  barcode = holes.find(numbers(9), (a, b) => extremes[picks[a * 9 + b]], limits)
+  barcode = find_in_table(table_from(picks), limits)
   expect barcode.outlasting(0.0) == barcode.features
 }
 
@@ -32,24 +37,21 @@ test "stopping early among extreme distances is like being refused and asking ag
   limit: Pick,
   max_simplices: u8,
 ) {
+  distances = table_from(picks)
   limits = Limits { max_scale: extremes[limit], max_simplices }
   early = Limits { ..limits, stop_early: true }
-  expected = find_picked(picks, limits) catch TooLarge(refusal) {
+  expected = find_in_table(distances, limits) catch TooLarge(refusal) {
     max_scale = refusal.fitting_scale() else {
-      expect find_picked(picks, early) fails TooLarge(e) and e == refusal
+      expect find_in_table(distances, early) fails TooLarge(e) and e == refusal
       return
     }
 
-    find_picked(picks, Limits { ..limits, max_scale })
+    find_in_table(distances, Limits { ..limits, max_scale })
   }
 
-  barcode = find_picked(picks, early)
+  barcode = find_in_table(distances, early)
   expect barcode.features == expected.features
   expect (barcode.limits == early) == (expected.limits == limits)
-}
-
-fn find_picked(picks: [Pick; 81], limits: Limits) -> Barcode {
-  holes.find(numbers(9), (a, b) => extremes[picks[a * 9 + b]], limits)
 }
 
 test "a bad distance is refused after the edges have filled the size limit" {

@@ -1,9 +1,7 @@
 import holes { BadDistance, Barcode, Death, Kind, Limits }
 import random
-import ./support/calls { plenty }
+import ./support/calls { built_at, cycles_of, up_to }
 import ./support/shapes { Point, around, distance, numbers, octahedron, rectangle }
-
-fn up_to(max_scale: F64) -> Limits { Limits { max_scale, max_simplices: plenty } }
 
 fn lives(barcode: Barcode, kind: Kind) -> List<(F64, Death)> {
   barcode.features.filter(f => f.kind == kind).map(f => (f.birth, f.death))
@@ -21,8 +19,7 @@ test "a rectangle has a loop until its diagonals are joined" {
 test "each loop's cycle goes around its own hole" {
   // A taller rectangle shares the side from item 0 to item 1.
   points = rectangle + [Point { x: 0.0, y: -4.5 }, Point { x: 3.0, y: -4.5 }]
-  loops = holes.find(points, distance, up_to(9.0)).features.filter(f => f.kind == :loop)
-  expect loops.map(f => f.cycle) == [[1, 2, 3, 0, 1], [1, 5, 4, 0, 1]]
+  expect cycles_of(holes.find(points, distance, up_to(9.0))) == [[1, 2, 3, 0, 1], [1, 5, 4, 0, 1]]
 }
 
 test "an octahedron has a void until its opposite corners are joined" {
@@ -86,7 +83,7 @@ test "no items have no features" {
 test "five copies of an item are one cluster, with a tetrahedron left over" {
   barcode = holes.find(numbers(5), (_, _) => -0.0, up_to(0.0))
   expect barcode.features.size == 1 and lives(barcode, :cluster) == [(0.0, :open_ended)]
-  expect numbers(4).map(dimension => barcode.count_simplices(dimension, 0.0)) == [5, 10, 10, 5]
+  expect built_at(barcode, 0.0) == [5, 10, 10, 5]
   expect barcode.count_leftovers(0.0) == 1
 }
 
@@ -103,13 +100,13 @@ test "counts past the scale limit are those at the limit, and below 0 or at NaN 
   barcode = holes.find(rectangle, distance, Limits { max_scale: 4.5, max_simplices: 1_000 })
   for scale in [100.0, F64.infinity()] {
     expect Kind.all.map(kind => barcode.count_alive(kind, scale)) == [1, 1, 0]
-    expect numbers(4).map(dimension => barcode.count_simplices(dimension, scale)) == [4, 4, 0, 0]
+    expect built_at(barcode, scale) == [4, 4, 0, 0]
     expect barcode.count_leftovers(scale) == 0
   }
 
   for scale in [-1.0, F64.nan()] {
     expect Kind.all.map(kind => barcode.count_alive(kind, scale)) == [0, 0, 0]
-    expect numbers(4).map(dimension => barcode.count_simplices(dimension, scale)) == [0, 0, 0, 0]
+    expect built_at(barcode, scale) == [0, 0, 0, 0]
     expect barcode.count_leftovers(scale) == 0
   }
 }

@@ -1,9 +1,9 @@
 // Data that's too large for the model. The shortcut for tetrahedra treats an edge's first 64
 // triangles differently from the rest, so most of these have edges with more than that.
 
-import holes { Limits }
+import holes
 import random
-import ./support/calls { plenty }
+import ./support/calls { up_to }
 import ./support/shapes { Point, around, distance, numbers, table_of }
 import ./support/textbook { Life }
 import ./support/textbook_checks { check_with_textbook, lives_in }
@@ -88,8 +88,7 @@ test "a large ring has the features that theory gives it" {
   set_time_limit(120s)
   var items = numbers(198), rng = random.new(1)
   rng.shuffle(edit items)
-  limits = Limits { max_scale: 67.0, max_simplices: plenty }
-  lives = lives_in(holes.find(items, (a, b) => around(198, a, b), limits))
+  lives = lives_in(holes.find(items, (a, b) => around(198, a, b), up_to(67.0)))
   expect lives.filter(life => life.dimension > 0)
     == [Life { dimension: 1, birth: 1.0, death: 66.0 }]
       + List.filled(65, Life { dimension: 2, birth: 66.0, death: 67.0 })

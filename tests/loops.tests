@@ -1,20 +1,8 @@
-import holes { Barcode, Death, Limits, MaxDimension, Outline }
+import holes { Barcode, Outline }
 import random
-import ./support/calls { every_outline, find_among, plenty }
+import ./support/calls { cycles_of, find_among, find_in_table, outlined, up_to }
 import ./support/outline_checks { pieces_of }
-import ./support/shapes { Point, along, distance, numbers, table_of }
-
-fn loops_of(barcode: Barcode) -> List<(F64, Death, List<Size>, Outline)> {
-  var loops = List<(F64, Death, List<Size>, Outline)>()
-  for position, outline in every_outline(barcode) {
-    feature = barcode.features[position]
-    if feature.kind == :loop {
-      loops.push((feature.birth, feature.death, feature.cycle, outline))
-    }
-  }
-
-  loops
-}
+import ./support/shapes { Point, along, distance, table_of }
 
 // A ring may start anywhere and run either way, and rings may come in any order.
 fn has_rings(outline: Outline, expected: [List<Size>]) -> Bool {
@@ -29,28 +17,34 @@ fn edges_by_ring(rings: [List<Size>]) -> List<List<List<Size>>> {
 // The edge from 0 to 3 splits a ring of seven into a square, and a pentagon that's filled first.
 fn split_ring(max_scale: F64) -> Barcode {
   pairs = along([0, 1, 2, 3, 4, 5, 6, 0], 1.0) + along([0, 3], 2.0) + along([0, 4, 6, 3, 5, 0], 3.0)
-  find_among(7, pairs, 9.0, max_scale)
+  find_among(7, pairs, 9.0, up_to(max_scale))
 }
 
 test "a loop's outline is the side that's filled at its death" {
-  [whole, (birth, death, cycle, outline)] = loops_of(split_ring(10.0)) else panic("two loops")
-  expect whole == (1.0, :at(9.0), [5, 6, 0, 1, 2, 3, 4, 5], :rings([[5, 6, 0, 1, 2, 3, 4, 5]]))
-  expect (birth, death, cycle) == (2.0, :at(3.0), [0, 3, 2, 1, 0])
+  barcode = split_ring(10.0)
+  expect cycles_of(barcode) == [[5, 6, 0, 1, 2, 3, 4, 5], [0, 3, 2, 1, 0]]
+
+  [whole, (birth, death, outline)] = outlined(barcode, :loop) else panic("two loops")
+  expect whole == (1.0, :at(9.0), :rings([[5, 6, 0, 1, 2, 3, 4, 5]]))
+  expect (birth, death) == (2.0, :at(3.0))
   expect has_rings(outline, [[0, 3, 4, 5, 6, 0]])
 }
 
 test "an open-ended loop's outline is its example cycle" {
-  expect loops_of(split_ring(2.5))[1]
-    == (2.0, :open_ended, [0, 3, 2, 1, 0], :rings([[0, 3, 2, 1, 0]]))
+  barcode = split_ring(2.5)
+  expect cycles_of(barcode)[1] == [0, 3, 2, 1, 0]
+  expect outlined(barcode, :loop)[1] == (2.0, :open_ended, :rings([[0, 3, 2, 1, 0]]))
 }
 
 test "a loop that dies by joining an older one has both their rings" {
   pairs = along([0, 1, 2, 3, 0], 1.0)
     + along([4, 5, 6, 7, 4], 2.0)
     + along([0, 4, 1, 5, 2, 6, 3, 7, 0], 3.0)
-  barcode = find_among(8, pairs, F64.infinity(), 10.0, each(2, 3))
-  [older, (birth, death, _, outline)] = loops_of(barcode) else panic("two loops")
-  expect older == (1.0, :open_ended, [2, 3, 0, 1, 2], :rings([[2, 3, 0, 1, 2]]))
+  barcode = find_among(8, pairs, F64.infinity(), up_to(10.0, each(2, 3)))
+  expect cycles_of(barcode)[0] == [2, 3, 0, 1, 2]
+
+  [older, (birth, death, outline)] = outlined(barcode, :loop) else panic("two loops")
+  expect older == (1.0, :open_ended, :rings([[2, 3, 0, 1, 2]]))
   expect (birth, death) == (2.0, :at(3.0))
   expect has_rings(outline, [[0, 1, 2, 3, 0], [4, 5, 6, 7, 4]])
 }
@@ -86,10 +80,8 @@ test "a loop's cycle has as few edges as any that its newest edge closes" (
     if has_ties { 1.0 } else { rng.float() }
   })
 
-  limits = Limits { max_scale: 1.0, max_simplices: plenty }
-  for feature in holes.find(numbers(40), (a, b) => distances[a][b], limits).features {
-    if feature.kind != :loop { continue }
-    expect feature.cycle.size == steps_before(distances, feature.cycle[0], feature.cycle[1]) + 2
+  for cycle in cycles_of(find_in_table(distances, up_to(1.0))) {
+    expect cycle.size == steps_before(distances, cycle[0], cycle[1]) + 2
   }
 }
 
@@ -120,8 +112,7 @@ test "on a sheet with four pores, an outline goes around the one that closed, an
     points = List
       .filled_by(500, _ => Point { x: 15.0 * rng.float(), y: 15.0 * rng.float() })
       .filter(point => pores.all(((center, radius)) => distance(point, center) > radius))
-    limits = Limits { max_scale: 6.5, max_simplices: plenty, max_dimension: 2 }
-    barcode = holes.find(points, distance, limits)
+    barcode = holes.find(points, distance, up_to(6.5, max_dimension: 2))
 
     // The pores are the last four loops to die, smallest first.
     last = List

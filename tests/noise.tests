@@ -1,12 +1,12 @@
-import holes { Kind, Limits, Scale }
+import holes { Kind, Scale }
 import math { tau }
 import random
-import ./support/calls { plenty }
+import ./support/calls { find_in_table, up_to }
 import ./support/model { Model }
 import ./support/shapes { Point, distance, numbers, rectangle }
 
 fn lasting_kinds(points: [Point], max_scale: Scale, threshold: Scale) -> List<Kind> {
-  barcode = holes.find(points, distance, Limits { max_scale, max_simplices: plenty })
+  barcode = holes.find(points, distance, up_to(max_scale))
   lasting = barcode.outlasting(threshold)
   expect barcode.positions_outlasting(threshold).map(at => barcode.features[at]) == lasting
   lasting.map(f => f.kind)
@@ -30,8 +30,7 @@ test "a larger scale limit never shows that a lasting feature was noise" {
   model = Model.at_random(each(0..5), 10, 6)
   threshold = each(0.0, 1.0, 2.0)
   counts = numbers(9).map(limit => {
-    limits = Limits { max_scale: F64(limit), max_simplices: plenty }
-    holes.find(numbers(10), (a, b) => model.distances[a][b], limits).outlasting(threshold).size
+    find_in_table(model.distances, up_to(F64(limit))).outlasting(threshold).size
   })
 
   expect counts.is_sorted()

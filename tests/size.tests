@@ -1,5 +1,5 @@
-import holes { Barcode, Limits, MaxDimension, TooLarge }
-import ./support/calls { every_outline }
+import holes { Limits, MaxDimension, TooLarge }
+import ./support/calls { built_at, every_outline, find_in_table }
 import ./support/model { Model }
 import ./support/model_checks { check_with_model }
 import ./support/shapes { distance, numbers, rectangle }
@@ -27,10 +27,6 @@ fn size_at(model: Model, limits: Limits, scale: F64) -> Int {
   numbers(limits.max_dimension + 1).sum(dimension => model.simplices(dimension, scale).size)
 }
 
-fn find_in(model: Model, limits: Limits) -> Barcode {
-  holes.find(numbers(model.distances.size), (a, b) => model.distances[a][b], limits)
-}
-
 test "it fails just when the data is too large, and names the largest scale that fits" (
   lengths: [u8; 64],
   max_simplices: u8,
@@ -38,10 +34,13 @@ test "it fails just when the data is too large, and names the largest scale that
 ) {
   model = Model.new(8, (a, b) => F64(lengths[a * 8 + b] % 12))
   limits = Limits { max_scale: 10.0, max_simplices, max_dimension }
-  _ = find_in(model, limits) catch TooLarge(e) {
+  _ = find_in_table(model.distances, limits) catch TooLarge(e) {
     expect e.scale <= 10.0 and size_at(model, limits, e.scale) > max_simplices
     expect (e.fitting_scale() is none) == (size_at(model, limits, 0.0) > max_simplices)
-    if e.fitting_scale() is some(max_scale) { _ = find_in(model, Limits { ..limits, max_scale }) }
+    if e.fitting_scale() is some(max_scale) {
+      _ = find_in_table(model.distances, Limits { ..limits, max_scale })
+    }
+
     return
   }
 
@@ -61,7 +60,7 @@ fn furthest_scale(model: Model, limits: Limits) -> F64? {
 // The model's distances have to be whole numbers.
 fn check_stopping(model: Model, limits: Limits) {
   max_scale = furthest_scale(model, limits) else {
-    expect find_in(model, limits) fails TooLarge(e) and e.scale == 0.0
+    expect find_in_table(model.distances, limits) fails TooLarge(e) and e.scale == 0.0
     return
   }
 
@@ -72,12 +71,11 @@ fn check_stopping(model: Model, limits: Limits) {
   }, limits)
 
   expect barcode.limits == Limits { ..limits, max_scale }
-  expect numbers(4).sum(dimension => barcode.count_simplices(dimension, F64.infinity()))
-    <= limits.max_simplices
+  expect built_at(barcode, F64.infinity()).sum() <= limits.max_simplices
   expect barcode.groups(F64.infinity()) == barcode.groups(max_scale)
   check_with_model(model, barcode, max_scale.to_int() else panic("the distances are finite"))
 
-  again = find_in(model, Limits { ..limits, max_scale, stop_early: false })
+  again = find_in_table(model.distances, Limits { ..limits, max_scale, stop_early: false })
   expect barcode.features == again.features and every_outline(barcode) == every_outline(again)
   expect barcode.outlasting(2.0) == again.outlasting(2.0)
 }

@@ -1,22 +1,13 @@
 // Stopping early, on data that's small enough to work out by hand.
 
 import holes { BadDistance, Barcode, Death, Feature, Limits, MaxDimension, TooLarge }
-import ./support/calls { every_outline }
-import ./support/shapes { distance, numbers, rectangle }
+import ./support/calls { built_at, every_outline, find_on_line }
+import ./support/shapes { distance, numbers, octahedron_faces, rectangle }
 
 const line: List<F64> = [0.0, 1.0, 3.0, 7.0]
 
 fn room_for(max_simplices: Size, max_dimension: MaxDimension = 3) -> Limits {
   Limits { max_scale: 10.0, max_simplices, max_dimension, stop_early: true }
-}
-
-fn find_on(places: [F64], limits: Limits) -> Barcode {
-  holes.find(places, (a, b) => (a - b).abs(), limits)
-}
-
-// The items, edges, triangles and tetrahedra.
-fn built(barcode: Barcode) -> List<Int> {
-  numbers(4).map(dimension => barcode.count_simplices(dimension, 100.0))
 }
 
 test "it stops before the edge that doesn't fit, and measures no pair again" {
@@ -27,7 +18,7 @@ test "it stops before the edge that doesn't fit, and measures no pair again" {
   }, room_for(7))
 
   expect barcode.limits == Limits { ..room_for(7), max_scale: 2.0 }
-  expect built(barcode) == [4, 2, 0, 0]
+  expect built_at(barcode, 100.0) == [4, 2, 0, 0]
   expect barcode.features.map(feature => feature.death)
     == [:at(1.0), :at(2.0), :open_ended, :open_ended]
   expect every_outline(barcode)
@@ -38,26 +29,27 @@ test "it stops before the edge that doesn't fit, and measures no pair again" {
 
 test "stopping early is off unless it's turned on" {
   limits = Limits { max_scale: 10.0, max_simplices: 7 }
-  expect find_on(line, limits) fails TooLarge(e) and e == TooLarge { max_simplices: 7, scale: 3.0 }
+  expect find_on_line(line, limits) fails TooLarge(e)
+    and e == TooLarge { max_simplices: 7, scale: 3.0 }
 }
 
 test "it goes as far as the size limit allows, which may be met exactly" {
-  exact = find_on(line, room_for(8))
-  expect exact.limits.max_scale == 3.0 and built(exact) == [4, 3, 1, 0]
+  exact = find_on_line(line, room_for(8))
+  expect exact.limits.max_scale == 3.0 and built_at(exact, 100.0) == [4, 3, 1, 0]
 
-  further = find_on(line, room_for(14))
-  expect further.limits.max_scale == 6.0 and built(further) == [4, 5, 2, 0]
+  further = find_on_line(line, room_for(14))
+  expect further.limits.max_scale == 6.0 and built_at(further, 100.0) == [4, 5, 2, 0]
   expect further.features[2].death == :at(4.0) and further.outlines([2]) == [:members([3])]
 }
 
 test "the scale limit stays as it was given if everything fits" {
   limits = Limits { ..room_for(15), max_scale: each(10.0, F64.infinity()) }
-  barcode = find_on(line, limits)
-  expect barcode.limits == limits and built(barcode) == [4, 6, 4, 1]
+  barcode = find_on_line(line, limits)
+  expect barcode.limits == limits and built_at(barcode, 100.0) == [4, 6, 4, 1]
 }
 
 test "with room for just the items, it stops at 0" {
-  barcode = find_on(line, room_for(4))
+  barcode = find_on_line(line, room_for(4))
   expect barcode.limits.max_scale == 0.0
   expect barcode.features
     == List.filled(4, Feature { kind: :cluster, birth: 0.0, death: :open_ended, cycle: [] })
@@ -69,8 +61,8 @@ test "too many items are still refused before any are measured" {
 }
 
 test "only the dimensions that are built take up room" {
-  expect find_on(line, room_for(7, 1)).limits == Limits { ..room_for(7, 1), max_scale: 3.0 }
-  expect find_on(line, room_for(14, 2)).limits == room_for(14, 2)
+  expect find_on_line(line, room_for(7, 1)).limits == Limits { ..room_for(7, 1), max_scale: 3.0 }
+  expect find_on_line(line, room_for(14, 2)).limits == room_for(14, 2)
 }
 
 test "a bad distance is reported, even past where it would stop" {
@@ -97,7 +89,7 @@ test "a loop that's alive where it stops is open-ended, and the threshold goes b
 }
 
 test "a threshold past where it stopped keeps nothing" {
-  barcode = find_on(line, room_for(7))
+  barcode = find_on_line(line, room_for(7))
   expect barcode.limits.max_scale == 2.0
   expect barcode.positions_outlasting(2.0) == [2, 3]
   expect barcode.outlasting(2.0)
@@ -137,50 +129,40 @@ test "a void stays open until there's room for all that its last edge completes"
 
   void = Feature { kind: :void, birth: 1.0, death: :open_ended, cycle: [] }
   if max_simplices == 34 {
-    expect barcode.limits.max_scale == 1.0 and built(barcode).sum() == 26
+    expect barcode.limits.max_scale == 1.0 and built_at(barcode, 100.0).sum() == 26
     expect barcode.features[6..] == [void]
   } else {
-    expect barcode.limits.max_scale == 2.0 and built(barcode).sum() == 35
+    expect barcode.limits.max_scale == 2.0 and built_at(barcode, 100.0).sum() == 35
     expect barcode.features[6..] == [Feature { ..void, death: :at(2.0) }]
   }
 
-  shell: List<[Size; 3]> = [
-    [0, 2, 4],
-    [0, 2, 5],
-    [0, 3, 4],
-    [0, 3, 5],
-    [1, 2, 4],
-    [1, 2, 5],
-    [1, 3, 4],
-    [1, 3, 5],
-  ]
-  expect barcode.outlines([6]) == [:shell(shell)]
+  expect barcode.outlines([6]) == [:shell(octahedron_faces)]
 }
 
 test "edges of equal length are added together or not at all" {
   // One edge would fit, but at scale 1 the data has one cluster, and not two.
-  even = find_on([0.0, 1.0, 2.0], room_for(4))
-  expect even.limits.max_scale == 0.0 and built(even) == [3, 0, 0, 0]
-  unbounded = find_on([0.0, 1.0, 2.0], Limits { ..room_for(4), max_scale: F64.infinity() })
+  even = find_on_line([0.0, 1.0, 2.0], room_for(4))
+  expect even.limits.max_scale == 0.0 and built_at(even, 100.0) == [3, 0, 0, 0]
+  unbounded = find_on_line([0.0, 1.0, 2.0], Limits { ..room_for(4), max_scale: F64.infinity() })
   expect unbounded.limits.max_scale == 0.0
   expect unbounded.features.map(feature => feature.death) == List.filled(3, Death.open_ended)
 
   // One diagonal would fit. With a limit of 5, nothing would then show that it had stopped early.
   limits = Limits { ..room_for(each(11..15)), max_scale: each(5.0, 10.0) }
   sides = holes.find(rectangle, distance, limits)
-  expect sides.limits.max_scale == 4.0 and built(sides) == [4, 4, 0, 0]
+  expect sides.limits.max_scale == 4.0 and built_at(sides, 100.0) == [4, 4, 0, 0]
 }
 
 test "copies of an item that don't fit at scale 0 are still refused" {
   places = [0.0, 0.0, 0.0, 5.0]
-  expect find_on(places, room_for(each(4..8))) fails TooLarge(e) and e.scale == 0.0
+  expect find_on_line(places, room_for(each(4..8))) fails TooLarge(e) and e.scale == 0.0
 
-  barcode = find_on(places, room_for(8))
+  barcode = find_on_line(places, room_for(8))
   expect barcode.limits.max_scale == 0.0 and barcode.groups(0.0) == [[0, 1, 2], [3]]
 }
 
 test "80 copies among 1,000 items are refused at a size limit of a million" {
   places = numbers(1_000).map(item => F64(max(item - 79, 0)))
   limits = Limits { ..room_for(1_000_000), max_scale: F64.infinity() }
-  expect find_on(places, limits) fails TooLarge(e) and e.scale == 0.0
+  expect find_on_line(places, limits) fails TooLarge(e) and e.scale == 0.0
 }

@@ -1,47 +1,22 @@
-import holes { Barcode, Death, Limits, Outline }
-import ./support/calls { every_outline, find_among, plenty }
-import ./support/shapes { along, distance, numbers, octahedron }
-
-fn voids_of(barcode: Barcode) -> List<(F64, Death, Outline)> {
-  var voids = List<(F64, Death, Outline)>()
-  for position, outline in every_outline(barcode) {
-    feature = barcode.features[position]
-    if feature.kind == :void { voids.push((feature.birth, feature.death, outline)) }
-  }
-
-  voids
-}
-
-const octahedron_faces: List<[Size; 3]> = [
-  [0, 2, 4],
-  [0, 2, 5],
-  [0, 3, 4],
-  [0, 3, 5],
-  [1, 2, 4],
-  [1, 2, 5],
-  [1, 3, 4],
-  [1, 3, 5],
-]
+import holes { Barcode, Limits, Outline }
+import ./support/calls { find_among, outlined, plenty, up_to }
+import ./support/shapes { along, distance, numbers, octahedron, octahedron_faces }
 
 test "an octahedron's void is outlined by its faces" {
-  barcode = holes.find(octahedron, distance, Limits { max_scale: 10.0, max_simplices: plenty })
-  expect voids_of(barcode) == [(2.0.sqrt(), :at(2.0), :shell(octahedron_faces))]
+  barcode = holes.find(octahedron, distance, up_to(10.0))
+  expect outlined(barcode, :void) == [(2.0.sqrt(), :at(2.0), :shell(octahedron_faces))]
 }
 
 test "an open-ended void has a shell, which doesn't count against the size limit" {
   limits = Limits { max_scale: 1.5, max_simplices: each(26, plenty) }
-  expect voids_of(holes.find(octahedron, distance, limits))
+  expect outlined(holes.find(octahedron, distance, limits), :void)
     == [(2.0.sqrt(), :open_ended, :shell(octahedron_faces))]
 }
 
 test "equal voids each have their own shell, whether they're picked together or alone" {
-  barcode = holes.find(
-    numbers(12),
-    (a, b) => {
-      if a / 6 == b / 6 { distance(octahedron[a % 6], octahedron[b % 6]) } else { F64.infinity() }
-    },
-    Limits { max_scale: 10.0, max_simplices: plenty },
-  )
+  barcode = holes.find(numbers(12), (a, b) => {
+    if a / 6 == b / 6 { distance(octahedron[a % 6], octahedron[b % 6]) } else { F64.infinity() }
+  }, up_to(10.0))
 
   (first, second) = (barcode.features.size - 2, barcode.features.size - 1)
   expect barcode.count_alive(:void, 1.5) == 2
@@ -60,7 +35,7 @@ fn three_cones(joined_to_6: Int) -> Barcode {
     pairs += along([4, corner, 5], 1.0) + along([corner, 6], 2.0)
   }
 
-  find_among(7, pairs, 9.0, 10.0)
+  find_among(7, pairs, 9.0, up_to(10.0))
 }
 
 fn between_cones(one: Size, other: Size) -> Outline {
@@ -78,6 +53,6 @@ fn between_cones(one: Size, other: Size) -> Outline {
 
 test "a void's shell is the one that's filled at its death" {
   tip = each(4, 5)
-  expect voids_of(three_cones(tip))
+  expect outlined(three_cones(tip), :void)
     == [(1.0, :at(9.0), between_cones(4, 5)), (2.0, :at(3.0), between_cones(tip, 6))]
 }

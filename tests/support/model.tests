@@ -3,20 +3,15 @@
 
 import bitset { BitSet }
 import random
+import ./shapes { table_of }
 
 // A simplex is a number with a bit for each of its items. A chain is a set of those.
 pub type Model { pub readonly distances: List<List<F64>>, scales: Map<Size, F64> }
 
 // `length` is asked about each pair once.
 pub fn Model.new(count: Size, length: fn(Size, Size) -> F64) -> Model {
-  var distances = List.filled(count, List.filled(count, 0.0)), scales = Map<Size, F64>()
-  for b in 0..count {
-    for a in 0..b {
-      distances[a][b] = length(a, b)
-      distances[b][a] = distances[a][b]
-    }
-  }
-
+  distances = table_of(count, length)
+  var scales = Map<Size, F64>()
   for simplex in 1..1 << count {
     items = items_of(simplex)
     if items.size > 4 { continue }

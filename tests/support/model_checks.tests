@@ -2,6 +2,7 @@
 
 import bitset { BitSet }
 import holes { Barcode, Death, Feature, Kind, Outline }
+import ./calls { built_at }
 import ./model { Model, rank }
 import ./outline_checks { check_outlines }
 import ./shapes { numbers }
@@ -45,7 +46,7 @@ fn check_survivors(model: Model, barcode: Barcode, from: F64, to: F64) {
 
 fn check_counts(model: Model, barcode: Barcode, scale: F64) {
   highest = barcode.limits.max_dimension
-  built = numbers(4).map(dimension => barcode.count_simplices(dimension, scale))
+  built = built_at(barcode, scale)
   expect built == numbers(4).map(d => if d <= highest { model.simplices(d, scale).size } else { 0 })
 
   var alive = Kind.all.map(kind => barcode.count_alive(kind, scale)) + [0]

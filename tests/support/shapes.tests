@@ -24,6 +24,17 @@ pub const octahedron: List<Point> = [
   Point { x: 0.0, z: -1.0 },
 ]
 
+pub const octahedron_faces: List<[Size; 3]> = [
+  [0, 2, 4],
+  [0, 2, 5],
+  [0, 3, 4],
+  [0, 3, 5],
+  [1, 2, 4],
+  [1, 2, 5],
+  [1, 3, 4],
+  [1, 3, 5],
+]
+
 pub fn numbers(count: Size) -> List<Int> { List.filled_by(count, n => n) }
 
 // How many steps apart two places are, on a ring of this many.

@@ -1,9 +1,8 @@
 // Checks the package's answers against the textbook algorithm's.
 
-import holes { Barcode, Limits }
-import ./calls { plenty }
+import holes { Barcode }
+import ./calls { find_in_table, up_to }
 import ./outline_checks { check_outlines }
-import ./shapes { numbers }
 import ./textbook { Life, lives_of, simplices_of }
 
 pub fn lives_in(barcode: Barcode) -> List<Life> {
@@ -20,8 +19,7 @@ pub fn check_with_textbook(distances: [List<F64>], max_scale: F64) -> List<Life>
   simplices = simplices_of(distances, max_scale)
   lives = lives_of(simplices)
   for max_dimension in 1..4 {
-    limits = Limits { max_scale, max_simplices: plenty, max_dimension }
-    barcode = holes.find(numbers(distances.size), (a, b) => distances[a][b], limits)
+    barcode = find_in_table(distances, up_to(max_scale, max_dimension))
     expect lives_in(barcode) == lives.filter(life => life.dimension < max_dimension)
     if max_dimension == 3 { check_outlines(simplices, barcode) }
     for dimension in 0..=max_dimension {
