@@ -1,7 +1,10 @@
-// Stopping early, on data that's small enough to work out by hand.
+// Stopping early, first on data that's small enough to work out by hand, and then against the
+// model.
 
 import holes { BadDistance, Barcode, Death, Feature, Limits, MaxDimension, TooLarge }
-import ./support/calls { built_at, every_outline, find_on_line }
+import ./support/calls { built_at, every_outline, find_in_table, find_on_line }
+import ./support/model { Model }
+import ./support/model_checks { check_with_model }
 import ./support/shapes { distance, numbers, octahedron_faces, rectangle }
 
 const line: List<F64> = [0.0, 1.0, 3.0, 7.0]
@@ -165,4 +168,63 @@ test "80 copies among 1,000 items are refused at a size limit of a million" {
   places = numbers(1_000).map(item => F64(max(item - 79, 0)))
   limits = Limits { ..room_for(1_000_000), max_scale: F64.infinity() }
   expect find_on_line(places, limits) fails TooLarge(e) and e.scale == 0.0
+}
+
+// The scale limit that stopping early should give, or none if the data should be refused.
+fn furthest_scale(model: Model, limits: Limits) -> F64? {
+  if model.size(limits.max_dimension, limits.max_scale) <= limits.max_simplices {
+    return limits.max_scale
+  }
+
+  // These include each item's distance from itself, which is 0.
+  var lengths = model.distances.flat_map(row => row).sorted_by(length => length)
+  lengths.dedup()
+  lengths.last_where(length => model.size(limits.max_dimension, length) <= limits.max_simplices)
+}
+
+// The model's distances have to be whole numbers.
+fn check_stopping(model: Model, limits: Limits) {
+  max_scale = furthest_scale(model, limits) else {
+    expect find_in_table(model.distances, limits) fails TooLarge(e) and e.scale == 0.0
+    return
+  }
+
+  var asked = Set<(Int, Int)>()
+  barcode = holes.find(numbers(model.distances.size), (a, b) => {
+    expect asked.add((a, b))
+    model.distances[a][b]
+  }, limits)
+
+  expect barcode.limits == Limits { ..limits, max_scale }
+  expect built_at(barcode, F64.infinity()).sum() <= limits.max_simplices
+  expect barcode.groups(F64.infinity()) == barcode.groups(max_scale)
+  check_with_model(model, barcode, max_scale.to_int() else panic("the distances are finite"))
+
+  again = find_in_table(model.distances, Limits { ..limits, max_scale, stop_early: false })
+  expect barcode.features == again.features and every_outline(barcode) == every_outline(again)
+  expect barcode.outlasting(2.0) == again.outlasting(2.0)
+}
+
+test "stopping early gives the whole barcode at the furthest scale that fits" (
+  lengths: [u8; 64],
+  max_simplices: u8,
+  max_dimension: MaxDimension,
+) {
+  model = Model.new(8, (a, b) => F64(lengths[a * 8 + b] % 12))
+  check_stopping(model, Limits { max_scale: 10.0, max_simplices, max_dimension, stop_early: true })
+}
+
+// With 8 items there are at most 162 simplices.
+test "stopping early agrees with the definition at every size limit" {
+  set_time_limit(120s)
+  model = Model.at_random(1, 8, each(4, 20))
+  max_dimension = each(1..4)
+  for max_simplices in 0..=162 {
+    check_stopping(model, Limits {
+      max_scale: 20.0,
+      max_simplices,
+      max_dimension,
+      stop_early: true,
+    })
+  }
 }

@@ -3,7 +3,7 @@
 
 import bitset { BitSet }
 import random
-import ./shapes { table_of }
+import ./shapes { numbers, table_of }
 
 // A simplex is a number with a bit for each of its items. A chain is a set of those.
 pub type Model { pub readonly distances: List<List<F64>>, scales: Map<Size, F64> }
@@ -35,6 +35,11 @@ fn items_of(simplex: Size) -> List<Size> { BitSet.of_words([u64(simplex)]).list(
 pub fn Model.simplices(self, dimension: Int, scale: F64) -> List<Size> {
   @scales.keys()
     .filter(simplex => u64(simplex).count_ones() == dimension + 1 and @scales[simplex] <= scale)
+}
+
+// How many simplices there are, of all the dimensions up to one.
+pub fn Model.size(self, max_dimension: Size, scale: F64) -> Int {
+  numbers(max_dimension + 1).sum(dimension => @simplices(dimension, scale).size)
 }
 
 pub fn Model.boundaries(self, dimension: Int, scale: F64) -> List<BitSet> {
