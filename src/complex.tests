@@ -1,5 +1,15 @@
-import ./pairs
-import ./tally { Budget }
+// Seven items, of whose pairs about three in four are joined, with many ties.
+fn graph_from(lengths: [u8; 49]) -> Graph {
+  var edges = List<Edge>()
+  for a in 0..7 {
+    for b in a + 1..7 {
+      length = lengths[a * 7 + b] % 8
+      if length <= 5 { edges.push(Edge { a, b, length: F64(length) }) }
+    }
+  }
+
+  Graph.new(7, edges.sorted_by(edge => edge.length))
+}
 
 // The corners of a simplex, in order, given the corners of everything that could be a face of it.
 fn corners_of(faces: [Size], corners: [List<Size>]) -> List<Size> {
@@ -8,8 +18,7 @@ fn corners_of(faces: [Size], corners: [List<Size>]) -> List<Size> {
 }
 
 test "every triangle and tetrahedron is built once, with its last edge" (lengths: [u8; 49]) {
-  budget = Budget { item_count: 7, max_dimension: 1, max_simplices: 99 }
-  graph = Graph.new(7, pairs.measure(budget, 5.0, (a, b) => F64(lengths[a * 7 + b] % 8)).edges)
+  graph = graph_from(lengths)
   ends: List<List<Size>> = graph.edges.map(edge => [edge.a, edge.b])
   var complex = Complex.new(graph), triangles = List<List<Size>>()
   var visited = Set<List<Size>>(), redundant = 0

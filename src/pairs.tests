@@ -2,6 +2,12 @@ fn room_for(item_count: Size, edge_count: Size) -> Budget {
   Budget { item_count, max_dimension: 1, max_simplices: item_count + edge_count }
 }
 
+test "edges come shortest first, up to and including the limit" {
+  places = [0.0, 3.0, 4.0]
+  expect measure(room_for(3, 99), 3.0, (a, b) => (places[a] - places[b]).abs()).edges
+    == [Edge { a: 1, b: 2, length: 1.0 }, Edge { a: 0, b: 1, length: 3.0 }]
+}
+
 test "only the shortest edges are kept, up to the first that doesn't fit" (lengths: [u8; 64]) {
   all = measure(room_for(8, 99), 200.0, (a, b) => F64(lengths[a * 8 + b])).edges
   for count in 0..30 {
