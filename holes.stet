@@ -6,6 +6,7 @@ pub module
 
 part proofs/holes
 
+import ./src/budget { Budget, more_edges }
 import ./src/clusters
 import ./src/cycles { Finder }
 import ./src/fence { had_hole_before, has_hole }
@@ -16,7 +17,6 @@ import ./src/pairs { Measured }
 import ./src/paths
 import ./src/rips
 import ./src/sweep
-import ./src/tally { Budget, more_edges }
 
 // A distance: an F64 that's 0 or more, and may be infinite.
 pub type Scale = graph.Scale
@@ -37,7 +37,7 @@ pub type Outline = outlines.Outline
 pub type BadDistance = pairs.BadDistance
 
 // The items make more simplices than `max_simplices`.
-pub type TooLarge = tally.TooLarge
+pub type TooLarge = budget.TooLarge
 
 pub data Limits {
   // Items that are further apart than this are never joined.

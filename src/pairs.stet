@@ -1,7 +1,9 @@
-// Measures every pair of items, and keeps those that are near enough to join.
+// Measures every pair of items, keeps those that are near enough to join, and decides whether the
+// data is too large. It counts as it goes, so as to drop the edges that can no longer fit.
 
-import ./graph { Edge, Scale, has_no_repeats, is_by_length, is_near, is_simple }
-import ./tally { Budget, TooLarge, more_edges }
+import ./budget { Budget, TooLarge, more_edges }
+import ./graph { Edge, Scale, is_by_length, is_near, is_simple }
+import ./tally
 
 // The distance function returned NaN or a negative number for the items at these two positions.
 pub data BadDistance { first: Size, second: Size, distance: F64 }
@@ -157,7 +159,8 @@ fn Nearest.add(edit self, edge: Edge) {
   proof more_edges(@budget, old @edges, old @edges.size, @edges, @edges.size)
   if @edges.size <= max(2 * @kept, @budget.max_simplices / simplices_per_edge_held) { return }
 
-  if not @budget.is_ample_for(@edges) and keep_shortest(edit @edges, @budget) is some(refusal) {
+  if not tally.surely_fit(@edges, @budget)
+      and keep_shortest(edit @edges, @budget) is some(refusal) {
     @cutoff = refusal.scale
     @is_full = true
   }
@@ -202,7 +205,7 @@ fn keep_shortest(edit edges: List<Edge>, budget: Budget) -> TooLarge? {
   }
 
   edges.sort_by(edge => edge.length)
-  refusal = budget.trim(edit edges)
+  refusal = tally.trim(edit edges, budget)
   proof {
     more_edges(budget, edges, edges.size, old edges, old edges.size)
     if refusal is none {

@@ -25,7 +25,7 @@ test "dropping edges along the way leaves what dropping them at the end would" (
   table = lengths.map(length => F64(if has_ties { length % 4 } else { length }))
   budget = Budget { item_count: 16, max_dimension: each(2, 3), max_simplices: 16 + Int(room) }
   var edges = measure(room_for(16, 999), 200.0, (a, b) => table[a * 16 + b]).edges
-  refusal = budget.trim(edit edges)
+  refusal = tally.trim(edit edges, budget)
   expect measure(budget, 200.0, (a, b) => table[a * 16 + b]) == Measured { edges, refusal }
 }
 

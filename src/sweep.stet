@@ -2,12 +2,12 @@
 
 part proofs/sweep
 
+import ./budget { Budget }
 import ./complex { Complex, stays_closed }
 import ./fence { Fence, has_hole }
 import ./graph { Edge, Graph, Scale, items_and_edges, starts_empty }
 import ./ledger { Bar, Dimension, History, Ledger, MaxDimension, Simplex, Step, built_by, is_dated }
 import ./matrix { Matrix, allows_own_fence }
-import ./tally { Budget }
 
 // `matrices[d]` has a row for each simplex of dimension d, and a column for each of dimension
 // d + 1.

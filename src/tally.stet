@@ -4,72 +4,49 @@
 part proofs/tally
 
 import bitset { BitSet }
+import ./budget { Budget, TooLarge, more_edges }
 import ./cliques
 import ./graph {
-  Edge, Scale, apexes_of, are_apexes_in, are_joined, cliques_of, edge_completes, is_simple,
+  Edge, apexes_of, are_apexes_in, are_joined, cliques_of, edge_completes, is_simple,
   items_and_edges, simplices_of, starts_empty,
 }
-import ./ledger { MaxDimension }
-
-// `scale` is the least at which there are more than `max_simplices`.
-pub data TooLarge { max_simplices: Size, scale: Scale }
-
-TooLarge is Shown {
-  fn text(self) -> Text {
-    "at scale {@scale} there are more simplices than max_simplices, which is {@max_simplices}"
-  }
-}
-
-// The largest `max_scale` that keeps within the limit, or none if even 0 doesn't.
-pub fn TooLarge.fitting_scale(self) -> Scale? {
-  claim (result is none) == (@scale == 0.0)
-  claim if result is some(fitting) {
-    every scale: Scale { (scale <= fitting) == (scale < @scale) }
-  }
-
-  if @scale > 0.0 { Scale(@scale.nextafter(0.0)) } else { none }
-}
-
-// The items, and how many simplices they may make.
-pub data Budget { item_count: Size, max_dimension: MaxDimension, max_simplices: Size }
-  where item_count <= max_simplices
 
 // If the edges don't fit, drops those after the first that goes over the limit, and returns the
 // refusal. They have to come shortest first.
-pub fn Budget.trim(self, edit edges: List<Edge>) -> TooLarge? {
-  proved require is_simple(edges, @item_count)
+pub fn trim(edit edges: List<Edge>, budget: Budget) -> TooLarge? {
+  proved require is_simple(edges, budget.item_count)
 
   claim edges.size <= old edges.size and identical(edges, (old edges)[..edges.size])
-  claim @is_verdict_on(edges, result) and (result is not none or edges.size == old edges.size)
+  claim budget.is_verdict_on(edges, result) and (result is not none or edges.size == old edges.size)
 
-  fitting = @count_fitting(edges)
+  fitting = count_fitting(edges, budget)
   scale = try edges.get(fitting)?.length
   spec all = edges
   edges.truncate(fitting + 1)
   proof {
-    more_edges(self, edges, fitting, all, fitting)
-    more_edges(self, all, fitting + 1, edges, fitting + 1)
+    more_edges(budget, edges, fitting, all, fitting)
+    more_edges(budget, all, fitting + 1, edges, fitting + 1)
   }
 
-  TooLarge { max_simplices: @max_simplices, scale }
+  TooLarge { max_simplices: budget.max_simplices, scale }
 }
 
 // Returns how many of the first edges keep within the limit.
-fn Budget.count_fitting(self, edges: [Edge]) -> Size {
-  proved require is_simple(edges, @item_count)
+fn count_fitting(edges: [Edge], budget: Budget) -> Size {
+  proved require is_simple(edges, budget.item_count)
 
-  claim result <= edges.size and @fits(edges, result)
-  claim result == edges.size or not @fits(edges, result + 1)
+  claim result <= edges.size and budget.fits(edges, result)
+  claim result == edges.size or not budget.fits(edges, result + 1)
 
-  if @is_ample_for(edges) { return edges.size }
+  if surely_fit(edges, budget) { return edges.size }
 
-  var tally = Tally.new(@item_count), total: Int = @item_count
-  proof starts_with_items(self, edges)
+  var tally = Tally.new(budget.item_count), total: Int = budget.item_count
+  proof starts_with_items(budget, edges)
   for number in 0..edges.size {
-    invariant total == @size_with(edges, number) and total <= @max_simplices
+    invariant total == budget.size_with(edges, number) and total <= budget.max_simplices
 
-    total += tally.add_edge(self, edges, number)
-    if total > @max_simplices { return number }
+    total += tally.add_edge(budget, edges, number)
+    if total > budget.max_simplices { return number }
   }
 
   edges.size
@@ -77,22 +54,22 @@ fn Budget.count_fitting(self, edges: [Edge]) -> Size {
 
 // Whether the edges would fit even if each made as many simplices as its ends' degrees allow. This
 // takes almost no time, and settles most data that's far under the limit.
-pub fn Budget.is_ample_for(self, edges: [Edge]) -> Bool {
-  proved require is_simple(edges, @item_count)
+pub fn surely_fit(edges: [Edge], budget: Budget) -> Bool {
+  proved require is_simple(edges, budget.item_count)
 
-  claim if result { @allows(edges) }
+  claim if result { budget.allows(edges) }
 
-  var degrees = List.filled(@item_count, Size(0)), most: Int = @item_count
+  var degrees = List.filled(budget.item_count, Size(0)), most: Int = budget.item_count
   for number, edge in edges {
-    invariant @size_with(edges, number) <= most <= @max_simplices
+    invariant budget.size_with(edges, number) <= most <= budget.max_simplices
     invariant every item, degree in degrees { degree == degree_of(edges, number, item) }
 
     apexes = min(degrees[edge.a], degrees[edge.b])
-    proof adds_at_most(self, edges, number, apexes)
+    proof adds_at_most(budget, edges, number, apexes)
     most += 1
-    if @max_dimension >= 2 { most += apexes }
-    if @max_dimension == 3 { most += apexes * (apexes - 1) / 2 }
-    if most > @max_simplices { return false }
+    if budget.max_dimension >= 2 { most += apexes }
+    if budget.max_dimension == 3 { most += apexes * (apexes - 1) / 2 }
+    if most > budget.max_simplices { return false }
 
     degrees[edge.a] += 1
     degrees[edge.b] += 1
@@ -233,30 +210,4 @@ fn select(items: [Size], is_wanted: fn(Size) -> Bool) -> List<Size> {
 
   wanted.truncate(count)
   wanted
-}
-
-// The claims above are written in these terms.
-
-// How many simplices the items make with the first `count` edges.
-pub spec fn Budget.size_with(self, edges: [Edge], count: Int) -> Int {
-  simplices_of(@item_count, edges, 0, count)
-    + simplices_of(@item_count, edges, 1, count)
-    + (if @max_dimension >= 2 { simplices_of(@item_count, edges, 2, count) } else { 0 })
-    + if @max_dimension >= 3 { simplices_of(@item_count, edges, 3, count) } else { 0 }
-}
-
-pub spec fn Budget.fits(self, edges: [Edge], count: Int) -> Bool {
-  @size_with(edges, count) <= @max_simplices
-}
-
-pub spec fn Budget.allows(self, edges: [Edge]) -> Bool { @fits(edges, edges.size) }
-
-// There's no refusal if the edges fit. Otherwise all but the last do, and it has that one's length.
-pub spec fn Budget.is_verdict_on(self, edges: [Edge], verdict: TooLarge?) -> Bool {
-  refusal = verdict else return @allows(edges)
-  edges.size > 0
-    and @fits(edges, edges.size - 1)
-    and not @allows(edges)
-    and refusal.max_simplices == @max_simplices
-    and refusal.scale == edges[edges.size - 1].length
 }

@@ -1,4 +1,5 @@
 import random
+import ./ledger { MaxDimension }
 
 type Seed = Int where 0 <= it <= 1_000_000
 
@@ -38,16 +39,16 @@ test "the edges that fit are those before the first that goes over the limit" (s
   max_dimension = each(1..4)
   for number, size in sizes_after_each(edges, item_count, max_dimension) {
     budget = Budget { item_count, max_dimension, max_simplices: size }
-    expect budget.count_fitting(edges) == number + 1
-    expect Budget { ..budget, max_simplices: size - 1 }.count_fitting(edges) == number
+    expect count_fitting(edges, budget) == number + 1
+    expect count_fitting(edges, Budget { ..budget, max_simplices: size - 1 }) == number
   }
 }
 
-test "a budget is ample only for edges that fit it" (seed: Seed, max_dimension: MaxDimension) {
+test "edges surely fit only if they do fit" (seed: Seed, max_dimension: MaxDimension) {
   edges = edges_from(seed)
   for number, size in sizes_after_each(edges, 12, max_dimension) {
     budget = Budget { item_count: 12, max_dimension, max_simplices: size - 1 }
-    expect not budget.is_ample_for(edges[..number + 1])
-    expect Budget { ..budget, max_simplices: 3_000 }.is_ample_for(edges[..number + 1])
+    expect not surely_fit(edges[..number + 1], budget)
+    expect surely_fit(edges[..number + 1], Budget { ..budget, max_simplices: 3_000 })
   }
 }

@@ -128,32 +128,3 @@ proof fn adds_at_most(budget: Budget, edges: [Edge], number: Int, most: Int) {
   few_neighbors(edges, number, edges[number].b, apexes)
   few_pairs(edges, count, apexes, most)
 }
-
-// More edges never make fewer simplices, whatever order they're in.
-pub proof fn more_edges(
-  budget: Budget,
-  few: [Edge],
-  few_count: Int,
-  many: [Edge],
-  many_count: Int,
-) {
-  require every number, edge in few {
-    number >= few_count or are_joined(many, many_count, edge.a, edge.b)
-  }
-
-  claim budget.size_with(few, few_count) <= budget.size_with(many, many_count)
-
-  items = range_list(0, budget.item_count)
-  prove every dimension in 0..4 {
-    simplices_of(budget.item_count, few, dimension, few_count)
-      <= simplices_of(budget.item_count, many, dimension, many_count)
-  } by {
-    cliques.grows(
-      dimension + 1,
-      items,
-      (a, b) => are_joined(few, few_count, a, b),
-      items,
-      (a, b) => are_joined(many, many_count, a, b),
-    )
-  }
-}
