@@ -175,33 +175,30 @@ pub fn find<Item: Any, E>(
     }
   }
 
-  Limits { max_scale, max_simplices, .. } = limits
+  max_simplices = limits.max_simplices
   if items.size > max_simplices { fail TooLarge { max_simplices, scale: 0.0 } }
 
-  Measured { edges, refusal } =
-    pairs.measure(budget_of(items.size, limits), max_scale, (a, b) => distance(items[a], items[b]))
+  budget = Budget { item_count: items.size, limits }
+  Measured { edges, refusal } = pairs.measure(budget, (a, b) => distance(items[a], items[b]))
   nearby = Frozen.of(Graph.new(items.size, edges))
-  too_large = refusal else return barcode_of(nearby, limits)
+  too_large = refusal else return barcode_of(nearby, budget)
   prove every table: List<List<F64>> {
     if is_cut_from(nearby.value, table, limits) { is_true_of(too_large, table, limits) }
   } by {
-    refusal_is_the_datas(too_large, nearby.value, table, limits)
+    refusal_is_the_datas(too_large, nearby.value, table, budget)
   }
 
   if not limits.stop_early { fail too_large }
-  barcode_before(too_large, nearby, limits)
-}
-
-fn budget_of(item_count: Size, limits: Limits) -> Budget {
-  Budget { item_count, max_dimension: limits.max_dimension, max_simplices: limits.max_simplices }
+  barcode_before(too_large, nearby, budget)
 }
 
 // Keeps just the edges that are shorter than the one that didn't fit. Any of the same length go
 // too, since with only some of them, the features at that scale wouldn't be the data's.
-fn barcode_before(refusal: TooLarge, take nearby: Frozen<Graph>, limits: Limits) -> Barcode {
+fn barcode_before(refusal: TooLarge, take nearby: Frozen<Graph>, budget: Budget) -> Barcode {
   spec measured = (old nearby).value
-  proved require measured.links.size <= limits.max_simplices
-    and budget_of(measured.links.size, limits).is_verdict_on(measured.edges, refusal)
+  spec limits = budget.limits
+  proved require measured.links.size == budget.item_count
+    and budget.is_verdict_on(measured.edges, refusal)
 
   claim if succeeds { has_other_limits_of(result, limits) }
   claim if succeeds {
@@ -228,7 +225,7 @@ fn barcode_before(refusal: TooLarge, take nearby: Frozen<Graph>, limits: Limits)
   fitting_scale = refusal.fitting_scale() else fail refusal
   shorter = nearby.value.up_to(fitting_scale)
   drop(nearby)  // This frees its memory for the sweep.
-  lowered = Limits { ..limits, max_scale: shorter.edges.last()?.length else 0.0 }
+  lowered = Limits { ..budget.limits, max_scale: shorter.edges.last()?.length else 0.0 }
   prove every table: List<List<F64>> {
     if is_cut_from(measured, table, limits) and is_true_of(refusal, table, limits) {
       is_measured(shorter, table, lowered) and is_furthest(lowered.max_scale, table, limits)
@@ -239,20 +236,20 @@ fn barcode_before(refusal: TooLarge, take nearby: Frozen<Graph>, limits: Limits)
   }
 
   proof more_edges(
-    budget_of(shorter.links.size, limits),
+    budget,
     shorter.edges,
     shorter.edges.size,
     measured.edges,
     measured.edges.size - 1,
   )
-  barcode_of(Frozen.of(shorter), lowered)
+  barcode_of(Frozen.of(shorter), Budget { ..budget, limits: lowered })
 }
 
-fn barcode_of(frozen: Frozen<Graph>, limits: Limits) -> Barcode {
+fn barcode_of(frozen: Frozen<Graph>, budget: Budget) -> Barcode {
   spec nearby = frozen.value
+  spec limits = budget.limits
   proved require nearby.is_within(limits.max_scale)
-  proved require nearby.links.size <= limits.max_simplices
-    and budget_of(nearby.links.size, limits).allows(nearby.edges)
+  proved require nearby.links.size == budget.item_count and budget.allows(nearby.edges)
 
   claim identical(result.limits, limits) and identical(result.nearby.value, nearby)
   claim every feature in result.features { has_its_cycle(feature, nearby) }
@@ -260,13 +257,12 @@ fn barcode_of(frozen: Frozen<Graph>, limits: Limits) -> Barcode {
     if is_measured(nearby, table, limits) { is_barcode_of(result, table) }
   } by {
     if is_measured(nearby, table, limits) {
-      counts_are_the_datas(result, nearby, table)
+      counts_are_the_datas(result, nearby, table, budget)
       holes_are_the_datas(result, nearby, table)
     }
   }
 
-  History { bars: unsorted, steps } =
-    sweep.run(frozen.value, budget_of(frozen.item_count(), limits))
+  History { bars: unsorted, steps } = sweep.run(frozen.value, budget)
 
   // The bars come in order of death, which a stable sort keeps.
   var bars = unsorted
@@ -279,7 +275,7 @@ fn barcode_of(frozen: Frozen<Graph>, limits: Limits) -> Barcode {
     weigh_steps(steps, limits.max_dimension, scale)
   }
 
-  Barcode { features, limits, steps, nearby: frozen, bars: Frozen.of(bars) }
+  Barcode { features, limits: budget.limits, steps, nearby: frozen, bars: Frozen.of(bars) }
 }
 
 fn feature_of(nearby: Graph, bar: Bar, edit finder: Finder) -> Feature {

@@ -77,23 +77,23 @@ spec fn is_cut_from(nearby: Graph, table: [List<F64>], limits: Limits) -> Bool {
 proof fn nothing_is_lost(
   nearby: Graph,
   table: [List<F64>],
-  limits: Limits,
+  budget: Budget,
   is_cut: Bool,
   fitting: Int,
   scale: F64,
 ) {
   spec count = nearby.edges_at(scale)
+  spec limits = budget.limits
 
   require rips.is_measured(nearby, table, limits.max_scale, is_cut), scale <= limits.max_scale
-  require table.size <= limits.max_simplices,
-    budget_of(table.size, limits).fits(nearby.edges, fitting)
+  require table.size == budget.item_count, budget.fits(nearby.edges, fitting)
   require count <= fitting, not is_cut or fitting < nearby.edges.size
 
   claim fits(table, limits, scale) and every dimension in 0..4 {
     nearby.simplices(dimension, count) == rips.simplices(table, dimension, scale)
   }
 
-  more_edges(budget_of(table.size, limits), nearby.edges, count, nearby.edges, fitting)
+  more_edges(budget, nearby.edges, count, nearby.edges, fitting)
   prove every dimension in 0..4 {
     nearby.simplices(dimension, count) == rips.simplices(table, dimension, scale)
   } by {
@@ -101,12 +101,14 @@ proof fn nothing_is_lost(
   }
 }
 
-proof fn counts_are_the_datas(barcode: Barcode, nearby: Graph, table: [List<F64>]) {
+proof fn counts_are_the_datas(barcode: Barcode, nearby: Graph, table: [List<F64>], budget: Budget) {
   spec limits = barcode.limits
 
   require is_measured(nearby, table, limits)
   require sweep.are_counts_of(barcode.steps, nearby, limits.max_dimension)
-  require table.size <= limits.max_simplices, budget_of(table.size, limits).allows(nearby.edges)
+  require identical(budget.limits, limits),
+    table.size == budget.item_count,
+    budget.allows(nearby.edges)
 
   claim has_counts_of(barcode, table) and fits_throughout(table, limits)
 
@@ -118,7 +120,7 @@ proof fn counts_are_the_datas(barcode: Barcode, nearby: Graph, table: [List<F64>
       }
     }
   } by {
-    nothing_is_lost(nearby, table, limits, false, nearby.edges.size, scale)
+    nothing_is_lost(nearby, table, budget, false, nearby.edges.size, scale)
   }
 }
 
@@ -167,18 +169,19 @@ proof fn refusal_is_the_datas(
   refusal: TooLarge,
   nearby: Graph,
   table: [List<F64>],
-  limits: Limits,
+  budget: Budget,
 ) {
+  spec limits = budget.limits
+
   require is_cut_from(nearby, table, limits)
-  require table.size <= limits.max_simplices
-  require budget_of(table.size, limits).is_verdict_on(nearby.edges, refusal)
+  require table.size == budget.item_count, budget.is_verdict_on(nearby.edges, refusal)
 
   claim is_true_of(refusal, table, limits)
 
   prove every scale: Scale {
     if scale < refusal.scale { fits(table, limits, scale) }
   } by {
-    nothing_is_lost(nearby, table, limits, true, nearby.edges.size - 1, scale)
+    nothing_is_lost(nearby, table, budget, true, nearby.edges.size - 1, scale)
   }
 
   prove every scale: Scale {

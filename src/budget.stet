@@ -1,8 +1,8 @@
 // Says what it is for data to fit the size limit, and what the caller is told if it doesn't.
 
+import ../holes { Limits }
 import ./cliques
 import ./graph { Edge, Scale, are_joined, simplices_of }
-import ./ledger { MaxDimension }
 
 // `scale` is the least at which there are more than `max_simplices`.
 pub data TooLarge { max_simplices: Size, scale: Scale }
@@ -23,9 +23,8 @@ pub fn TooLarge.fitting_scale(self) -> Scale? {
   if @scale > 0.0 { Scale(@scale.nextafter(0.0)) } else { none }
 }
 
-// The items, and how many simplices they may make.
-pub data Budget { item_count: Size, max_dimension: MaxDimension, max_simplices: Size }
-  where item_count <= max_simplices
+// The limits of one call, with its number of items. Those alone fit, so only edges can go over.
+pub data Budget { item_count: Size, limits: Limits } where item_count <= limits.max_simplices
 
 // The claims about what fits are written in these terms.
 
@@ -33,12 +32,12 @@ pub data Budget { item_count: Size, max_dimension: MaxDimension, max_simplices: 
 pub spec fn Budget.size_with(self, edges: [Edge], count: Int) -> Int {
   simplices_of(@item_count, edges, 0, count)
     + simplices_of(@item_count, edges, 1, count)
-    + (if @max_dimension >= 2 { simplices_of(@item_count, edges, 2, count) } else { 0 })
-    + if @max_dimension >= 3 { simplices_of(@item_count, edges, 3, count) } else { 0 }
+    + (if @limits.max_dimension >= 2 { simplices_of(@item_count, edges, 2, count) } else { 0 })
+    + if @limits.max_dimension >= 3 { simplices_of(@item_count, edges, 3, count) } else { 0 }
 }
 
 pub spec fn Budget.fits(self, edges: [Edge], count: Int) -> Bool {
-  @size_with(edges, count) <= @max_simplices
+  @size_with(edges, count) <= @limits.max_simplices
 }
 
 pub spec fn Budget.allows(self, edges: [Edge]) -> Bool { @fits(edges, edges.size) }
@@ -49,7 +48,7 @@ pub spec fn Budget.is_verdict_on(self, edges: [Edge], verdict: TooLarge?) -> Boo
   edges.size > 0
     and @fits(edges, edges.size - 1)
     and not @allows(edges)
-    and refusal.max_simplices == @max_simplices
+    and refusal.max_simplices == @limits.max_simplices
     and refusal.scale == edges[edges.size - 1].length
 }
 

@@ -17,13 +17,11 @@ BadDistance is Shown {
 // Edges, shortest first. If there's a refusal, they end at the first that goes over the size limit.
 pub data Measured { edges: List<Edge>, refusal: TooLarge? }
 
-// Measures each pair once, and returns the edges of up to max_scale, as far as the budget allows.
-pub fn measure<E>(
-  budget: Budget,
-  max_scale: Scale,
-  distance: fn(Size, Size) -> F64 fails E,
-) -> Measured fails E | BadDistance {
+// Measures each pair once, and returns the edges within the scale limit, as far as they fit.
+pub fn measure<E>(budget: Budget, distance: fn(Size, Size) -> F64 fails E) -> Measured
+    fails E | BadDistance {
   spec item_count = budget.item_count
+  spec max_scale = budget.limits.max_scale
 
   // A claim or an invariant that calls `distance` says nothing if that has side effects. So these
   // facts, which a `proved require` needs for every caller, are kept apart from those that do.
@@ -65,9 +63,9 @@ pub fn measure<E>(
   }
 
   // An infinite distance is always too far.
-  var nearest = Nearest { max_scale, budget, cutoff: min(max_scale, F64.max_value()) }
+  var nearest = Nearest { budget, cutoff: min(budget.limits.max_scale, F64.max_value()) }
   for a in 0..budget.item_count {
-    invariant nearest.max_scale == max_scale and identical(nearest.budget, budget)
+    invariant identical(nearest.budget, budget)
     invariant every edge in nearest.edges { edge.a < a and edge.a < edge.b < item_count }
     invariant every edge in nearest.edges {
       distance(edge.a, edge.b) returns known and known == edge.length
@@ -80,7 +78,7 @@ pub fn measure<E>(
     }
 
     for b in a + 1..budget.item_count {
-      invariant nearest.max_scale == max_scale and identical(nearest.budget, budget)
+      invariant identical(nearest.budget, budget)
       invariant every edge in nearest.edges {
         (edge.a < a or (edge.a == a and edge.b < b)) and edge.a < edge.b < item_count
       }
@@ -111,7 +109,6 @@ pub fn measure<E>(
 
 // The edges that have been found so far. None that's longer than the cutoff is needed.
 type Nearest {
-  max_scale: Scale,
   budget: Budget,
   cutoff: Scale,
   // Whether they're known to go over the budget. Then none that's as long as the cutoff is needed.
@@ -121,11 +118,11 @@ type Nearest {
   kept: Size = 0,
 }
   claim is_simple(@edges, @budget.item_count) and every edge in @edges { edge.length <= @cutoff }
-  claim is_near(@cutoff, @max_scale)
+  claim is_near(@cutoff, @budget.limits.max_scale)
   claim if @is_full {
     not @budget.allows(@edges)
   } else {
-    @cutoff == min(@max_scale, F64.max_value())
+    @cutoff == min(@budget.limits.max_scale, F64.max_value())
   }
 
 // Each trim may count up to the size limit. So that an unlucky order of items can't make those
@@ -137,7 +134,7 @@ fn Nearest.add(edit self, edge: Edge) {
     and edge.a < edge.b < @budget.item_count
     and every other in @edges { other.a != edge.a or other.b != edge.b }
 
-  claim @max_scale == old @max_scale and identical(@budget, old @budget)
+  claim identical(@budget, old @budget)
   claim every kept in @edges {
     identical(kept, edge) or any earlier in old @edges { identical(kept, earlier) }
   }
@@ -157,7 +154,9 @@ fn Nearest.add(edit self, edge: Edge) {
   if @is_full and edge.length == @cutoff { return }
   @edges.push(edge)
   proof more_edges(@budget, old @edges, old @edges.size, @edges, @edges.size)
-  if @edges.size <= max(2 * @kept, @budget.max_simplices / simplices_per_edge_held) { return }
+  if @edges.size <= max(2 * @kept, @budget.limits.max_simplices / simplices_per_edge_held) {
+    return
+  }
 
   if not tally.surely_fit(@edges, @budget)
       and keep_shortest(edit @edges, @budget) is some(refusal) {
@@ -172,14 +171,22 @@ fn Nearest.finish(take self) -> Measured {
   claim is_by_length(result.edges) and is_simple(result.edges, @budget.item_count)
   claim @budget.is_verdict_on(result.edges, result.refusal)
   claim every kept in result.edges {
-    is_near(kept.length, @max_scale) and any earlier in @edges { identical(kept, earlier) }
+    is_near(kept.length, @budget.limits.max_scale)
+      and any earlier in @edges { identical(kept, earlier) }
   }
 
   claim every a: Size {
     every b: Size {
       every length: F64 {
         if @has_seen(a, b, length) {
-          accounts_for(result.edges, @max_scale, result.refusal is not none, a, b, length)
+          accounts_for(
+            result.edges,
+            @budget.limits.max_scale,
+            result.refusal is not none,
+            a,
+            b,
+            length,
+          )
         }
       }
     }
@@ -241,7 +248,7 @@ pub spec fn accounts_for(
 // The pair's distance is good, and it has an edge unless it's known not to be needed.
 spec fn Nearest.has_seen(self, a: Int, b: Int, length: F64) -> Bool {
   length >= 0.0
-    and (not is_near(length, @max_scale)
+    and (not is_near(length, @budget.limits.max_scale)
       or has_edge(@edges, a, b, length)
       or (@is_full and @cutoff <= length))
 }

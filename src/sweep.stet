@@ -21,7 +21,7 @@ pub fn run(graph: Graph, budget: Budget) -> History {
   // Reducing can cost far more than counting, so it's never begun on data that would be refused.
   proved require budget.item_count == graph.item_count() and budget.allows(graph.edges)
 
-  claim result.is_balanced(budget.max_dimension)
+  claim result.is_balanced(budget.limits.max_dimension)
   claim every bar in result.bars { is_dated(bar.origin, bar.birth, graph.edges) }
   claim every limit: Scale {
     if graph.is_within(limit) {
@@ -30,9 +30,9 @@ pub fn run(graph: Graph, budget: Budget) -> History {
   }
 
   claim every bar in result.bars { is_hole_for_life(bar, graph) }
-  claim are_counts_of(result.steps, graph, budget.max_dimension)
+  claim are_counts_of(result.steps, graph, budget.limits.max_dimension)
 
-  max_dimension = budget.max_dimension
+  max_dimension = budget.limits.max_dimension
   var complex = Complex.new(graph)
   var sweep = Sweep {
     ledger: Ledger.new(max_dimension),

@@ -28,7 +28,7 @@ pub fn trim(edit edges: List<Edge>, budget: Budget) -> TooLarge? {
     more_edges(budget, all, fitting + 1, edges, fitting + 1)
   }
 
-  TooLarge { max_simplices: budget.max_simplices, scale }
+  TooLarge { max_simplices: budget.limits.max_simplices, scale }
 }
 
 // Returns how many of the first edges keep within the limit.
@@ -43,10 +43,10 @@ fn count_fitting(edges: [Edge], budget: Budget) -> Size {
   var tally = Tally.new(budget.item_count), total: Int = budget.item_count
   proof starts_with_items(budget, edges)
   for number in 0..edges.size {
-    invariant total == budget.size_with(edges, number) and total <= budget.max_simplices
+    invariant total == budget.size_with(edges, number) and total <= budget.limits.max_simplices
 
     total += tally.add_edge(budget, edges, number)
-    if total > budget.max_simplices { return number }
+    if total > budget.limits.max_simplices { return number }
   }
 
   edges.size
@@ -61,15 +61,15 @@ pub fn surely_fit(edges: [Edge], budget: Budget) -> Bool {
 
   var degrees = List.filled(budget.item_count, Size(0)), most: Int = budget.item_count
   for number, edge in edges {
-    invariant budget.size_with(edges, number) <= most <= budget.max_simplices
+    invariant budget.size_with(edges, number) <= most <= budget.limits.max_simplices
     invariant every item, degree in degrees { degree == degree_of(edges, number, item) }
 
     apexes = min(degrees[edge.a], degrees[edge.b])
     proof adds_at_most(budget, edges, number, apexes)
     most += 1
-    if budget.max_dimension >= 2 { most += apexes }
-    if budget.max_dimension == 3 { most += apexes * (apexes - 1) / 2 }
-    if most > budget.max_simplices { return false }
+    if budget.limits.max_dimension >= 2 { most += apexes }
+    if budget.limits.max_dimension == 3 { most += apexes * (apexes - 1) / 2 }
+    if most > budget.limits.max_simplices { return false }
 
     degrees[edge.a] += 1
     degrees[edge.b] += 1
@@ -109,9 +109,9 @@ fn Tally.new(item_count: Size) -> Tally {
 // share, and a tetrahedron with each two of those that are joined.
 fn Tally.add_edge(edit self, budget: Budget, edges: [Edge], number: Size) -> Int {
   proved require is_simple(edges, budget.item_count) and number < edges.size
-  proved require budget.max_dimension == 1 or @has_edges(budget.item_count, edges, number)
+  proved require budget.limits.max_dimension == 1 or @has_edges(budget.item_count, edges, number)
 
-  claim budget.max_dimension == 1 or @has_edges(budget.item_count, edges, number + 1)
+  claim budget.limits.max_dimension == 1 or @has_edges(budget.item_count, edges, number + 1)
   claim result == budget.size_with(edges, number + 1) - budget.size_with(edges, number)
 
   proof {
@@ -119,7 +119,7 @@ fn Tally.add_edge(edit self, budget: Budget, edges: [Edge], number: Size) -> Int
     items_and_edges(budget.item_count, edges, number + 1)
   }
 
-  if budget.max_dimension == 1 { return 1 }
+  if budget.limits.max_dimension == 1 { return 1 }
 
   Edge { a, b, .. } = edges[number]
   apexes = @shared_by(a, b)
@@ -128,7 +128,7 @@ fn Tally.add_edge(edit self, budget: Budget, edges: [Edge], number: Size) -> Int
   @add_neighbor(b, a)
   prove @has_edges(budget.item_count, edges, number + 1)
   proof joins_are_cliques(self, budget.item_count, edges, number + 1, apexes)
-  1 + apexes.size + if budget.max_dimension == 3 { @count_joins(apexes) } else { 0 }
+  1 + apexes.size + if budget.limits.max_dimension == 3 { @count_joins(apexes) } else { 0 }
 }
 
 fn Tally.add_neighbor(edit self, item: Size, neighbor: Size) {

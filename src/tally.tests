@@ -1,7 +1,12 @@
 import random
+import ../holes { Limits }
 import ./ledger { MaxDimension }
 
 type Seed = Int where 0 <= it <= 1_000_000
+
+fn room_for(item_count: Size, max_dimension: MaxDimension, max_simplices: Size) -> Budget {
+  Budget { item_count, limits: Limits { max_scale: 1.0, max_simplices, max_dimension } }
+}
 
 // Most of the pairs of 12 items, in any order.
 fn edges_from(seed: Seed) -> List<Edge> {
@@ -38,17 +43,15 @@ test "the edges that fit are those before the first that goes over the limit" (s
   item_count = each(12, 1_400, 3_100)
   max_dimension = each(1..4)
   for number, size in sizes_after_each(edges, item_count, max_dimension) {
-    budget = Budget { item_count, max_dimension, max_simplices: size }
-    expect count_fitting(edges, budget) == number + 1
-    expect count_fitting(edges, Budget { ..budget, max_simplices: size - 1 }) == number
+    expect count_fitting(edges, room_for(item_count, max_dimension, size)) == number + 1
+    expect count_fitting(edges, room_for(item_count, max_dimension, size - 1)) == number
   }
 }
 
 test "edges surely fit only if they do fit" (seed: Seed, max_dimension: MaxDimension) {
   edges = edges_from(seed)
   for number, size in sizes_after_each(edges, 12, max_dimension) {
-    budget = Budget { item_count: 12, max_dimension, max_simplices: size - 1 }
-    expect not surely_fit(edges[..number + 1], budget)
-    expect surely_fit(edges[..number + 1], Budget { ..budget, max_simplices: 3_000 })
+    expect not surely_fit(edges[..number + 1], room_for(12, max_dimension, size - 1))
+    expect surely_fit(edges[..number + 1], room_for(12, max_dimension, 3_000))
   }
 }

@@ -74,8 +74,8 @@ proof fn adds_exactly(budget: Budget, edges: [Edge], number: Int, apexes: [Int])
   claim budget.size_with(edges, count)
     == budget.size_with(edges, number)
       + 1
-      + (if budget.max_dimension >= 2 { apexes.size } else { 0 })
-      + if budget.max_dimension == 3 { joins } else { 0 }
+      + (if budget.limits.max_dimension >= 2 { apexes.size } else { 0 })
+      + if budget.limits.max_dimension == 3 { joins } else { 0 }
 
   items_and_edges(budget.item_count, edges, number)
   items_and_edges(budget.item_count, edges, count)
@@ -118,8 +118,8 @@ proof fn adds_at_most(budget: Budget, edges: [Edge], number: Int, most: Int) {
   claim budget.size_with(edges, number + 1)
     <= budget.size_with(edges, number)
       + 1
-      + (if budget.max_dimension >= 2 { most } else { 0 })
-      + if budget.max_dimension == 3 { most * (most - 1) / 2 } else { 0 }
+      + (if budget.limits.max_dimension >= 2 { most } else { 0 })
+      + if budget.limits.max_dimension == 3 { most * (most - 1) / 2 } else { 0 }
 
   count = number + 1
   apexes = apexes_of(budget.item_count, edges, number)
