@@ -10,7 +10,7 @@ import ./src/budget { Budget, more_edges }
 import ./src/clusters
 import ./src/cycles { Finder }
 import ./src/fence { had_hole_before, has_hole }
-import ./src/graph { Graph, are_joined }
+import ./src/graph { Edge, Graph, are_joined, is_by_length, is_simple, simplices_of }
 import ./src/ledger { Bar, History, Step, built_by }
 import ./src/outlines
 import ./src/pairs { Measured }
@@ -180,30 +180,32 @@ pub fn find<Item: Any, E>(
 
   budget = Budget { item_count: items.size, limits }
   Measured { edges, refusal } = pairs.measure(budget, (a, b) => distance(items[a], items[b]))
-  nearby = Frozen.of(Graph.new(items.size, edges))
-  too_large = refusal else return barcode_of(nearby, budget)
+  too_large = refusal else return barcode_of(Graph.new(items.size, edges), budget)
   prove every table: List<List<F64>> {
-    if is_cut_from(nearby.value, table, limits) { is_true_of(too_large, table, limits) }
+    if table.size == items.size and rips.are_cut_at(too_large, edges, table, limits.max_scale) {
+      is_true_of(too_large, table, limits)
+    }
   } by {
-    refusal_is_the_datas(too_large, nearby.value, table, budget)
+    refusal_is_the_datas(too_large, edges, table, budget)
   }
 
   if not limits.stop_early { fail too_large }
-  barcode_before(too_large, nearby, budget)
+  stop_early(too_large, edges, budget)
 }
 
-// Keeps just the edges that are shorter than the one that didn't fit. Any of the same length go
-// too, since with only some of them, the features at that scale wouldn't be the data's.
-fn barcode_before(refusal: TooLarge, take nearby: Frozen<Graph>, budget: Budget) -> Barcode {
-  spec measured = (old nearby).value
+// Keeps just the edges that are shorter than the one that didn't fit, and lowers the scale limit to
+// the longest of those. Any of the same length as that one go too, since with only some of them,
+// the features at that scale wouldn't be the data's.
+fn stop_early(refusal: TooLarge, take edges: List<Edge>, budget: Budget) -> Barcode {
+  spec measured = old edges
   spec limits = budget.limits
-  proved require measured.links.size == budget.item_count
-    and budget.is_verdict_on(measured.edges, refusal)
+  proved require is_by_length(measured) and is_simple(measured, budget.item_count)
+  proved require budget.is_verdict_on(measured, refusal)
 
   claim if succeeds { has_other_limits_of(result, limits) }
   claim if succeeds {
     every edge in result.nearby.edges {
-      any other in measured.edges { identical(edge, other) }
+      any other in measured { identical(edge, other) }
     }
   }
 
@@ -214,7 +216,8 @@ fn barcode_before(refusal: TooLarge, take nearby: Frozen<Graph>, budget: Budget)
   claim if refusal.scale == 0.0 { fails TooLarge(e) and identical(e, refusal) }
   claim every table: List<List<F64>> {
     if refusal.scale > 0.0
-        and is_cut_from(measured, table, limits)
+        and table.size == budget.item_count
+        and rips.are_cut_at(refusal, measured, table, limits.max_scale)
         and is_true_of(refusal, table, limits) {
       succeeds
         and is_barcode_of(result, table)
@@ -222,31 +225,33 @@ fn barcode_before(refusal: TooLarge, take nearby: Frozen<Graph>, budget: Budget)
     }
   }
 
-  fitting_scale = refusal.fitting_scale() else fail refusal
-  shorter = nearby.value.up_to(fitting_scale)
-  drop(nearby)  // This frees its memory for the sweep.
-  lowered = Limits { ..budget.limits, max_scale: shorter.edges.last()?.length else 0.0 }
+  if refusal.scale == 0.0 { fail refusal }
+
+  // Unlike truncating the list, this frees all of its spare room, for the sweep.
+  shorter = copy edges[..edges.partition_point(edge => edge.length < refusal.scale)]
+  drop(edges)
+
+  max_scale = shorter.last()?.length else 0.0
   prove every table: List<List<F64>> {
-    if is_cut_from(measured, table, limits) and is_true_of(refusal, table, limits) {
-      is_measured(shorter, table, lowered) and is_furthest(lowered.max_scale, table, limits)
+    if table.size == budget.item_count
+        and rips.are_cut_at(refusal, measured, table, limits.max_scale)
+        and is_true_of(refusal, table, limits) {
+      rips.are_real(shorter, table, max_scale)
+        and rips.are_complete(shorter, table, max_scale)
+        and is_furthest(max_scale, table, limits)
     }
   } by {
-    shorter_is_measured(measured, shorter, table, limits, lowered.max_scale)
-    none_further_fits(refusal, measured, table, limits, lowered.max_scale)
+    shorter_are_the_datas(refusal, measured, shorter, table, limits, max_scale)
+    none_further_fits(refusal, measured, table, limits, max_scale)
   }
 
-  proof more_edges(
-    budget,
-    shorter.edges,
-    shorter.edges.size,
-    measured.edges,
-    measured.edges.size - 1,
-  )
-  barcode_of(Frozen.of(shorter), Budget { ..budget, limits: lowered })
+  proof more_edges(budget, shorter, shorter.size, measured, measured.size - 1)
+  lowered = Budget { ..budget, limits: Limits { ..budget.limits, max_scale } }
+  barcode_of(Graph.new(budget.item_count, shorter), lowered)
 }
 
-fn barcode_of(frozen: Frozen<Graph>, budget: Budget) -> Barcode {
-  spec nearby = frozen.value
+fn barcode_of(take graph: Graph, budget: Budget) -> Barcode {
+  spec nearby = old graph
   spec limits = budget.limits
   proved require nearby.is_within(limits.max_scale)
   proved require nearby.links.size == budget.item_count and budget.allows(nearby.edges)
@@ -254,28 +259,34 @@ fn barcode_of(frozen: Frozen<Graph>, budget: Budget) -> Barcode {
   claim identical(result.limits, limits) and identical(result.nearby.value, nearby)
   claim every feature in result.features { has_its_cycle(feature, nearby) }
   claim every table: List<List<F64>> {
-    if is_measured(nearby, table, limits) { is_barcode_of(result, table) }
+    if rips.is_graph_of(nearby, table, limits.max_scale) { is_barcode_of(result, table) }
   } by {
-    if is_measured(nearby, table, limits) {
+    if rips.is_graph_of(nearby, table, limits.max_scale) {
       counts_are_the_datas(result, nearby, table, budget)
       holes_are_the_datas(result, nearby, table)
     }
   }
 
-  History { bars: unsorted, steps } = sweep.run(frozen.value, budget)
+  History { bars: unsorted, steps } = sweep.run(graph, budget)
 
   // The bars come in order of death, which a stable sort keeps.
   var bars = unsorted
   bars.sort_by(bar => (bar.origin.dimension, bar.birth))
-  var finder = Finder.new(frozen.value)
-  features = bars.map(bar => feature_of(frozen.value, bar, edit finder))
+  var finder = Finder.new(graph)
+  features = bars.map(bar => feature_of(graph, bar, edit finder))
   prove every scale: F64 { counts_agree(features, steps, limits.max_dimension, scale) } by {
     weigh_bars(bars, features, scale)
     weigh_features(features, scale)
     weigh_steps(steps, limits.max_dimension, scale)
   }
 
-  Barcode { features, limits: budget.limits, steps, nearby: frozen, bars: Frozen.of(bars) }
+  Barcode {
+    features,
+    limits: budget.limits,
+    steps,
+    nearby: Frozen.of(graph),
+    bars: Frozen.of(bars),
+  }
 }
 
 fn feature_of(nearby: Graph, bar: Bar, edit finder: Finder) -> Feature {
@@ -359,11 +370,11 @@ pub fn Barcode.outlines(self, positions: [Size]) -> List<Outline> {
 pub fn Barcode.groups(self, scale: F64) -> List<List<Size>> {
   claim scale >= 0.0 or result.is_empty()
   claim every table: List<List<F64>> {
-    if has_edges_of(self, table) and scale >= 0.0 {
+    if rips.is_graph_of(@nearby.value, table, @limits.max_scale) and scale >= 0.0 {
       rips.are_groups(table, result, reached(@limits, scale))
     }
   } by {
-    if has_edges_of(self, table) and scale >= 0.0 {
+    if rips.is_graph_of(@nearby.value, table, @limits.max_scale) and scale >= 0.0 {
       groups_are_the_datas(self, table, scale, result)
     }
   }
@@ -410,13 +421,8 @@ spec fn has_other_limits_of(barcode: Barcode, limits: Limits) -> Bool {
 spec fn is_barcode_of(barcode: Barcode, table: [List<F64>]) -> Bool {
   has_counts_of(barcode, table)
     and has_holes_of(barcode, table)
-    and has_edges_of(barcode, table)
+    and rips.is_graph_of(barcode.nearby.value, table, barcode.limits.max_scale)
     and fits_throughout(table, barcode.limits)
-}
-
-// It keeps the table's edges within the scale limit, and left none out for want of room.
-spec fn has_edges_of(barcode: Barcode, table: [List<F64>]) -> Bool {
-  is_measured(barcode.nearby.value, table, barcode.limits)
 }
 
 // Past the scale limit, the counts are those at the limit.

@@ -63,71 +63,61 @@ proof fn weigh_steps(steps: [Step], max_dimension: Int, scale: F64) {
       - if max_dimension == 2 { leftovers_by(steps, scale) } else { -leftovers_by(steps, scale) }
 }
 
-// It has all the table's edges within the scale limit.
-spec fn is_measured(nearby: Graph, table: [List<F64>], limits: Limits) -> Bool {
-  rips.is_measured(nearby, table, limits.max_scale, false)
-}
-
-// It has the shortest of them.
-spec fn is_cut_from(nearby: Graph, table: [List<F64>], limits: Limits) -> Bool {
-  rips.is_measured(nearby, table, limits.max_scale, true)
-}
-
-// Within some first edges that fit, and short of any cut, the graph's simplices are the data's.
-proof fn nothing_is_lost(
-  nearby: Graph,
-  table: [List<F64>],
-  budget: Budget,
-  is_cut: Bool,
-  fitting: Int,
-  scale: F64,
-) {
-  spec count = nearby.edges_at(scale)
-  spec limits = budget.limits
-
-  require rips.is_measured(nearby, table, limits.max_scale, is_cut), scale <= limits.max_scale
-  require table.size == budget.item_count, budget.fits(nearby.edges, fitting)
-  require count <= fitting, not is_cut or fitting < nearby.edges.size
-
-  claim fits(table, limits, scale) and every dimension in 0..4 {
-    nearby.simplices(dimension, count) == rips.simplices(table, dimension, scale)
-  }
-
-  more_edges(budget, nearby.edges, count, nearby.edges, fitting)
-  prove every dimension in 0..4 {
-    nearby.simplices(dimension, count) == rips.simplices(table, dimension, scale)
-  } by {
-    rips.none_is_missed(nearby, table, limits.max_scale, is_cut, dimension, scale)
-  }
-}
-
 proof fn counts_are_the_datas(barcode: Barcode, nearby: Graph, table: [List<F64>], budget: Budget) {
   spec limits = barcode.limits
 
-  require is_measured(nearby, table, limits)
+  require rips.is_graph_of(nearby, table, limits.max_scale)
   require sweep.are_counts_of(barcode.steps, nearby, limits.max_dimension)
-  require identical(budget.limits, limits),
-    table.size == budget.item_count,
-    budget.allows(nearby.edges)
+  require identical(budget.limits, limits), table.size == budget.item_count
+  require budget.allows(nearby.edges)
 
   claim has_counts_of(barcode, table) and fits_throughout(table, limits)
 
   prove every scale: Scale {
-    if scale <= limits.max_scale {
-      fits(table, limits, scale) and every dimension in 0..4 {
-        nearby.simplices(dimension, nearby.edges_at(scale))
+    every dimension in 0..4 {
+      if scale <= limits.max_scale {
+        simplices_of(table.size, nearby.edges, dimension, nearby.edges_at(scale))
           == rips.simplices(table, dimension, scale)
       }
     }
   } by {
-    nothing_is_lost(nearby, table, budget, false, nearby.edges.size, scale)
+    count = nearby.edges_at(scale)
+    rips.none_is_invented(nearby.edges, count, table, limits.max_scale, dimension, scale)
+    rips.none_is_missed(nearby.edges, count, table, dimension, scale)
+  }
+
+  prove every scale: Scale {
+    if scale <= limits.max_scale { fits(table, limits, scale) }
+  } by {
+    fits_with_its_edges(nearby.edges, nearby.edges.size, table, budget, scale)
+  }
+}
+
+// The data fits at a scale if all its edges at that scale are among some first ones that fit.
+proof fn fits_with_its_edges(
+  edges: [Edge],
+  count: Int,
+  table: [List<F64>],
+  budget: Budget,
+  scale: F64,
+) {
+  require table.size == budget.item_count, budget.fits(edges, count)
+  require rips.are_complete(edges, table, scale)
+  require every number, edge in edges { number < count or not edge.length <= scale }
+
+  claim fits(table, budget.limits, scale)
+
+  prove every dimension in 0..4 {
+    rips.simplices(table, dimension, scale) <= simplices_of(table.size, edges, dimension, count)
+  } by {
+    rips.none_is_missed(edges, count, table, dimension, scale)
   }
 }
 
 proof fn holes_are_the_datas(barcode: Barcode, nearby: Graph, table: [List<F64>]) {
   spec limits = barcode.limits
 
-  require is_measured(nearby, table, limits)
+  require rips.is_graph_of(nearby, table, limits.max_scale)
   require every feature in barcode.features { has_its_cycle(feature, nearby) }
 
   claim has_holes_of(barcode, table)
@@ -156,7 +146,7 @@ proof fn groups_are_the_datas(
   spec (nearby, limits) = (barcode.nearby.value, barcode.limits)
   spec count = nearby.edges_at(scale)
 
-  require has_edges_of(barcode, table), scale >= 0.0
+  require rips.is_graph_of(nearby, table, limits.max_scale), scale >= 0.0
   require paths.are_groups(groups, table.size, (a, b) => are_joined(nearby.edges, count, a, b))
 
   claim rips.are_groups(table, groups, reached(limits, scale))
@@ -167,64 +157,65 @@ proof fn groups_are_the_datas(
 
 proof fn refusal_is_the_datas(
   refusal: TooLarge,
-  nearby: Graph,
+  edges: [Edge],
   table: [List<F64>],
   budget: Budget,
 ) {
   spec limits = budget.limits
 
-  require is_cut_from(nearby, table, limits)
-  require table.size == budget.item_count, budget.is_verdict_on(nearby.edges, refusal)
+  require is_by_length(edges), is_simple(edges, table.size), table.size == budget.item_count
+  require rips.are_cut_at(refusal, edges, table, limits.max_scale)
+  require budget.is_verdict_on(edges, refusal)
 
   claim is_true_of(refusal, table, limits)
 
   prove every scale: Scale {
     if scale < refusal.scale { fits(table, limits, scale) }
   } by {
-    nothing_is_lost(nearby, table, budget, true, nearby.edges.size - 1, scale)
+    fits_with_its_edges(edges, edges.size - 1, table, budget, scale)
   }
 
   prove every scale: Scale {
     if scale >= refusal.scale { not fits(table, limits, scale) }
   } by {
     prove every dimension in 0..4 {
-      nearby.simplices(dimension, nearby.edges.size) <= rips.simplices(table, dimension, scale)
+      simplices_of(table.size, edges, dimension, edges.size)
+        <= rips.simplices(table, dimension, scale)
     } by {
-      rips.none_is_invented(
-        nearby, table, limits.max_scale, true, dimension, nearby.edges.size, scale,
-      )
+      rips.none_is_invented(edges, edges.size, table, limits.max_scale, dimension, scale)
     }
   }
 }
 
 // Dropping the longer edges leaves what measuring again with a lower scale limit would find.
-proof fn shorter_is_measured(
-  nearby: Graph,
-  shorter: Graph,
+proof fn shorter_are_the_datas(
+  refusal: TooLarge,
+  edges: [Edge],
+  shorter: [Edge],
   table: [List<F64>],
   limits: Limits,
-  max_scale: Scale,
+  scale: Scale,
 ) {
-  require is_cut_from(nearby, table, limits), max_scale <= limits.max_scale
-  require any edge in nearby.edges { edge.length > max_scale }
-  require shorter.links.size == nearby.links.size
-  require identical(shorter.edges, nearby.edges[..nearby.edges_at(max_scale)])
+  require rips.are_cut_at(refusal, edges, table, limits.max_scale)
+  require scale < refusal.scale <= limits.max_scale
+  require shorter.size <= edges.size, identical(shorter, edges[..shorter.size])
+  require every number, edge in edges { (number < shorter.size) == (edge.length <= scale) }
 
-  claim is_measured(shorter, table, Limits { ..limits, max_scale })
+  claim rips.are_real(shorter, table, scale) and rips.are_complete(shorter, table, scale)
 }
 
 // The edges are cut off at the refusal's scale, so none below it was left out.
 proof fn none_further_fits(
   refusal: TooLarge,
-  nearby: Graph,
+  edges: [Edge],
   table: [List<F64>],
   limits: Limits,
   scale: Scale,
 ) {
-  require is_cut_from(nearby, table, limits), is_true_of(refusal, table, limits)
-  require scale < refusal.scale, any edge in nearby.edges { edge.length == refusal.scale }
-  require scale == 0.0 or any edge in nearby.edges { edge.length == scale }
-  require every edge in nearby.edges { edge.length <= scale or edge.length >= refusal.scale }
+  require rips.are_cut_at(refusal, edges, table, limits.max_scale), is_simple(edges, table.size)
+  require is_true_of(refusal, table, limits), scale < refusal.scale
+  require scale == 0.0 or any edge in edges { edge.length == scale }
+  require every edge in edges { edge.length <= scale or edge.length >= refusal.scale }
 
   claim is_furthest(scale, table, limits)
 }

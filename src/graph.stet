@@ -62,13 +62,6 @@ pub fn Graph.count_edges(self, scale: F64) -> Size {
   @edges.partition_point(edge => edge.length <= scale)
 }
 
-// The same items, with just the edges that are present at a scale.
-pub fn Graph.up_to(self, scale: F64) -> Graph {
-  claim identical(result.edges, @edges[..@edges_at(scale)]) and result.links.size == @links.size
-
-  Graph.new(@item_count(), @edges[..@count_edges(scale)])
-}
-
 // The numbers of the edges that a path takes from each of its items to the next.
 pub fn Graph.edges_along(self, path: [Size]) -> List<Size> {
   List.filled_by(path.size - 1, at => {

@@ -46,7 +46,7 @@ pub fn measure<E>(budget: Budget, distance: fn(Size, Size) -> F64 fails E) -> Me
     every b in 0..item_count {
       every a in 0..b {
         distance(a, b) returns length
-          and accounts_for(result.edges, max_scale, result.refusal is not none, a, b, length)
+          and accounts_for(result.edges, max_scale, result.refusal, a, b, length)
       }
     }
   }
@@ -62,8 +62,7 @@ pub fn measure<E>(budget: Budget, distance: fn(Size, Size) -> F64 fails E) -> Me
         and not bad.distance >= 0.0)
   }
 
-  // An infinite distance is always too far.
-  var nearest = Nearest { budget, cutoff: min(budget.limits.max_scale, F64.max_value()) }
+  var nearest = Nearest.new(budget)
   for a in 0..budget.item_count {
     invariant identical(nearest.budget, budget)
     invariant every edge in nearest.edges { edge.a < a and edge.a < edge.b < item_count }
@@ -107,27 +106,39 @@ pub fn measure<E>(budget: Budget, distance: fn(Size, Size) -> F64 fails E) -> Me
   nearest.finish()
 }
 
-// The edges that have been found so far. None that's longer than the cutoff is needed.
+// The edges that have been found so far.
 type Nearest {
   budget: Budget,
-  cutoff: Scale,
-  // Whether they're known to go over the budget. Then none that's as long as the cutoff is needed.
-  is_full: Bool = false,
   edges: List<Edge> = [],
-  // How many edges were left when it last dropped all that it could.
-  kept: Size = 0,
+  // The latest refusal, once the edges are known not to fit. Later pairs may lower its scale.
+  refusal: TooLarge? = none,
+  // No edge that's longer than this is needed. After a refusal, nor is another that's as long.
+  cutoff: Scale,
+  // How many edges it may hold before it next checks whether they fit.
+  capacity: Size,
 }
   claim is_simple(@edges, @budget.item_count) and every edge in @edges { edge.length <= @cutoff }
   claim is_near(@cutoff, @budget.limits.max_scale)
-  claim if @is_full {
-    not @budget.allows(@edges)
+  claim if @refusal is some(refusal) {
+    @cutoff == refusal.scale and not @budget.allows(@edges)
   } else {
     @cutoff == min(@budget.limits.max_scale, F64.max_value())
   }
 
-// Each trim may count up to the size limit. So that an unlucky order of items can't make those
+fn Nearest.new(budget: Budget) -> Nearest {
+  // An infinite distance is always too far.
+  cutoff = min(budget.limits.max_scale, F64.max_value())
+  Nearest { budget, cutoff, capacity: capacity_after(0, budget) }
+}
+
+// Each check may count up to the size limit. So that an unlucky order of items can't make those
 // counts far outweigh the measuring, it first collects an edge for every so many simplices allowed.
 const simplices_per_edge_held = 16
+
+// How many edges to hold, when the last check left this many.
+fn capacity_after(edge_count: Size, budget: Budget) -> Size {
+  max(2 * edge_count, budget.limits.max_simplices / simplices_per_edge_held)
+}
 
 fn Nearest.add(edit self, edge: Edge) {
   proved require edge.length <= @cutoff
@@ -151,20 +162,36 @@ fn Nearest.add(edit self, edge: Edge) {
     }
   }
 
-  if @is_full and edge.length == @cutoff { return }
+  if @refusal is not none and edge.length == @cutoff { return }
   @edges.push(edge)
   proof more_edges(@budget, old @edges, old @edges.size, @edges, @edges.size)
-  if @edges.size <= max(2 * @kept, @budget.limits.max_simplices / simplices_per_edge_held) {
-    return
+  if @edges.size > @capacity {
+    @drop_what_cannot_fit()
+    @capacity = capacity_after(@edges.size, @budget)
+  }
+}
+
+fn Nearest.drop_what_cannot_fit(edit self) {
+  claim identical(@budget, old @budget)
+  claim every kept in @edges {
+    any earlier in old @edges { identical(kept, earlier) }
   }
 
-  if not tally.surely_fit(@edges, @budget)
-      and keep_shortest(edit @edges, @budget) is some(refusal) {
+  claim every a: Size {
+    every b: Size {
+      every length: F64 {
+        if (old self).has_seen(a, b, length) { @has_seen(a, b, length) }
+      }
+    }
+  }
+
+  // This spares the sort, as well as the count.
+  if tally.surely_fit(@edges, @budget) { return }
+
+  if keep_shortest(edit @edges, @budget) is some(refusal) {
+    @refusal = refusal
     @cutoff = refusal.scale
-    @is_full = true
   }
-
-  @kept = @edges.size
 }
 
 fn Nearest.finish(take self) -> Measured {
@@ -179,14 +206,7 @@ fn Nearest.finish(take self) -> Measured {
     every b: Size {
       every length: F64 {
         if @has_seen(a, b, length) {
-          accounts_for(
-            result.edges,
-            @budget.limits.max_scale,
-            result.refusal is not none,
-            a,
-            b,
-            length,
-          )
+          accounts_for(result.edges, @budget.limits.max_scale, result.refusal, a, b, length)
         }
       }
     }
@@ -229,12 +249,12 @@ pub spec fn has_edge(edges: [Edge], a: Int, b: Int, length: F64) -> Bool {
   any edge in edges { edge.a == a and edge.b == b and edge.length == length }
 }
 
-// The pair's distance is good. If it's near enough, it has an edge, unless the edges were cut off
-// at or before its length.
+// The pair's distance is good. If it's near enough, it has an edge, unless the data is refused at
+// or below its length.
 pub spec fn accounts_for(
   edges: [Edge],
   max_scale: F64,
-  is_cut: Bool,
+  refusal: TooLarge?,
   a: Int,
   b: Int,
   length: F64,
@@ -242,13 +262,9 @@ pub spec fn accounts_for(
   length >= 0.0
     and (not is_near(length, max_scale)
       or has_edge(edges, a, b, length)
-      or (is_cut and every edge in edges { edge.length <= length }))
+      or (refusal is some(too_large) and too_large.scale <= length))
 }
 
-// The pair's distance is good, and it has an edge unless it's known not to be needed.
 spec fn Nearest.has_seen(self, a: Int, b: Int, length: F64) -> Bool {
-  length >= 0.0
-    and (not is_near(length, @budget.limits.max_scale)
-      or has_edge(@edges, a, b, length)
-      or (@is_full and @cutoff <= length))
+  accounts_for(@edges, @budget.limits.max_scale, @refusal, a, b, length)
 }

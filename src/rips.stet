@@ -3,12 +3,13 @@
 //
 // A `table` has a row for each item. For a < b, their distance is `table[a][b]`.
 
+import ./budget { TooLarge }
 import ./chains
 import ./cliques
 import ./cycles { is_cycle }
 import ./fence { has_hole }
-import ./graph { Graph, are_joined, is_near }
-import ./pairs { accounts_for }
+import ./graph { Edge, Graph, are_joined, is_near, is_simple, simplices_of }
+import ./pairs { accounts_for, has_edge }
 import ./paths
 
 // The number of sets of `dimension + 1` items in which no two are further apart than the scale.
@@ -69,74 +70,98 @@ pub spec fn has_length(table: [List<F64>], length: F64) -> Bool {
   }
 }
 
-// The graph's edges are what `pairs.measure` finds in this table. They're all those within the
-// scale limit, or if they were cut off, the shortest of those.
-pub spec fn is_measured(graph: Graph, table: [List<F64>], max_scale: F64, is_cut: Bool) -> Bool {
-  graph.links.size == table.size
-    and (every edge in graph.edges {
-      length_in(table, edge.a, edge.b) is some(length)
-        and length == edge.length
-        and is_near(length, max_scale)
-    })
-    and every b in 0..table.size {
-      every a in 0..b {
-        length_in(table, a, b) is some(length)
-          and accounts_for(graph.edges, max_scale, is_cut, a, b, length)
-      }
+// Each edge is as long as its pair's distance, and is within the scale limit.
+pub spec fn are_real(edges: [Edge], table: [List<F64>], max_scale: F64) -> Bool {
+  every edge in edges {
+    length_in(table, edge.a, edge.b) is some(length)
+      and length == edge.length
+      and is_near(length, max_scale)
+  }
+}
+
+// Every distance is good, and every pair that's near enough at this scale has its edge.
+pub spec fn are_complete(edges: [Edge], table: [List<F64>], scale: F64) -> Bool {
+  every b in 0..table.size {
+    every a in 0..b {
+      length_in(table, a, b) is some(length)
+        and length >= 0.0
+        and (not is_near(length, scale) or has_edge(edges, a, b, length))
     }
+  }
 }
 
-// Edges that are present at a scale make no simplex that the data doesn't have.
+// The graph has the table's items, and just its edges within the scale limit.
+pub spec fn is_graph_of(graph: Graph, table: [List<F64>], max_scale: F64) -> Bool {
+  graph.links.size == table.size
+    and are_real(graph.edges, table, max_scale)
+    and are_complete(graph.edges, table, max_scale)
+}
+
+// These are the edges that `pairs.measure` leaves of this table when it refuses it. They're
+// complete below the refusal's scale.
+pub spec fn are_cut_at(
+  refusal: TooLarge,
+  edges: [Edge],
+  table: [List<F64>],
+  max_scale: F64,
+) -> Bool {
+  are_real(edges, table, max_scale) and every b in 0..table.size {
+    every a in 0..b {
+      length_in(table, a, b) is some(length)
+        and accounts_for(edges, max_scale, refusal, a, b, length)
+    }
+  }
+}
+
+// If the first `count` edges are present at a scale, they make no simplex that the data doesn't
+// have.
 pub proof fn none_is_invented(
-  graph: Graph,
-  table: [List<F64>],
-  max_scale: F64,
-  is_cut: Bool,
-  dimension: Int,
+  edges: [Edge],
   count: Int,
-  scale: F64,
-) {
-  require is_measured(graph, table, max_scale, is_cut), count <= graph.edges_at(scale)
-
-  claim graph.simplices(dimension, count) <= simplices(table, dimension, scale)
-
-  items = range_list(0, table.size)
-  cliques.grows(
-    dimension + 1,
-    items,
-    (a, b) => are_joined(graph.edges, count, a, b),
-    items,
-    (a, b) => are_near(table, a, b, scale),
-  )
-}
-
-// They make all that it has, unless they were cut off at or before that scale.
-pub proof fn none_is_missed(
-  graph: Graph,
   table: [List<F64>],
   max_scale: F64,
-  is_cut: Bool,
   dimension: Int,
   scale: F64,
 ) {
-  require is_measured(graph, table, max_scale, is_cut), scale <= max_scale
-  require not is_cut or graph.edges_at(scale) < graph.edges.size
+  require are_real(edges, table, max_scale), is_simple(edges, table.size)
+  require every number, edge in edges { number >= count or edge.length <= scale }
 
-  claim graph.simplices(dimension, graph.edges_at(scale)) == simplices(table, dimension, scale)
+  claim simplices_of(table.size, edges, dimension, count) <= simplices(table, dimension, scale)
 
-  count = graph.edges_at(scale)
-  none_is_invented(graph, table, max_scale, is_cut, dimension, count, scale)
+  items = range_list(0, table.size)
+  cliques.grows(
+    dimension + 1,
+    items,
+    (a, b) => are_joined(edges, count, a, b),
+    items,
+    (a, b) => are_near(table, a, b, scale),
+  )
+}
+
+// If no other edge is present, and none was left out, they make all that it has.
+pub proof fn none_is_missed(
+  edges: [Edge],
+  count: Int,
+  table: [List<F64>],
+  dimension: Int,
+  scale: F64,
+) {
+  require are_complete(edges, table, scale)
+  require every number, edge in edges { number < count or not edge.length <= scale }
+
+  claim simplices(table, dimension, scale) <= simplices_of(table.size, edges, dimension, count)
+
   items = range_list(0, table.size)
   cliques.grows(
     dimension + 1,
     items,
     (a, b) => are_near(table, a, b, scale),
     items,
-    (a, b) => are_joined(graph.edges, count, a, b),
+    (a, b) => are_joined(edges, count, a, b),
   )
 }
 
-// A hole in the graph is one in the data, if no edges were cut off.
+// A hole in the data's graph is one in the data.
 pub proof fn hole_is_real(
   graph: Graph,
   table: [List<F64>],
@@ -145,7 +170,7 @@ pub proof fn hole_is_real(
   edge: Int,
   cycle: [Size],
 ) {
-  require is_measured(graph, table, max_scale, false), scale <= max_scale
+  require is_graph_of(graph, table, max_scale), scale <= max_scale
   require is_cycle(cycle, graph.edges, edge), has_hole(graph, edge, graph.edges_at(scale))
 
   claim is_around_a_hole(table, cycle, scale)
@@ -170,7 +195,7 @@ pub proof fn groups_are_real(
 ) {
   spec count = graph.edges_at(scale)
 
-  require is_measured(graph, table, max_scale, false), scale <= max_scale
+  require is_graph_of(graph, table, max_scale), scale <= max_scale
   require paths.are_groups(groups, table.size, (a, b) => are_joined(graph.edges, count, a, b))
 
   claim are_groups(table, groups, scale)
@@ -205,7 +230,7 @@ pub proof fn groups_are_real(
 }
 
 proof fn near_pairs_are_joined(graph: Graph, table: [List<F64>], max_scale: F64, scale: F64) {
-  require is_measured(graph, table, max_scale, false), scale <= max_scale
+  require is_graph_of(graph, table, max_scale), scale <= max_scale
 
   claim every b in 0..table.size {
     every a in 0..b {
