@@ -8,7 +8,10 @@ part proofs/complex
 
 import ./cliques
 import ./fence { Fence, between_is_weight, closes_over_edge }
-import ./graph { Edge, Graph, are_joined, degree_grows, edge_completes, lists_neighbors }
+import ./graph {
+  Edge, Graph, are_apexes_in, are_joined, cliques_of, degree_grows, edge_completes, lists_neighbors,
+  simplices_of,
+}
 
 // A triangle on the newest edge: its third corner, and the edges from there to the ends a and b.
 // `partners` has a bit for each earlier triangle, of the fan's first 64, that it makes a
@@ -44,7 +47,9 @@ pub fn Complex.add_edge(edit self, graph: Graph) {
   proved require @is_part_of(graph)
 
   claim @edge_count == old @edge_count + 1 and @is_part_of(graph) and @has_fan_of(graph)
-  claim @fan.size == graph.simplices(2, @edge_count) - graph.simplices(2, @edge_count - 1)
+  claim @fan.size
+    == simplices_of(graph.links.size, graph.edges, 2, @edge_count)
+      - simplices_of(graph.links.size, graph.edges, 2, @edge_count - 1)
 
   Edge { a, b, .. } = graph.edges[@edge_count]
   @fan.clear()
@@ -112,7 +117,8 @@ pub fn Complex.add_tetrahedra(edit self, graph: Graph) -> Tetrahedra {
 
   claim @edge_count == old @edge_count and @is_part_of(graph)
   claim result.boundaries.size + result.redundant
-    == graph.simplices(3, @edge_count) - graph.simplices(3, @edge_count - 1)
+    == simplices_of(graph.links.size, graph.edges, 3, @edge_count)
+      - simplices_of(graph.links.size, graph.edges, 3, @edge_count - 1)
 
   spec corners = apexes(@fan)
   spec edge_count = @edge_count
@@ -123,7 +129,7 @@ pub fn Complex.add_tetrahedra(edit self, graph: Graph) -> Tetrahedra {
   for i in 0..@fan.size {
     // Just the earlier apexes are marked.
     invariant @marks.size == graph.links.size and are_marked(@marks, corners[..i])
-    invariant boundaries.size + redundant == graph.cliques_among(2, corners[..i], edge_count)
+    invariant boundaries.size + redundant == cliques_of(graph.edges, 2, corners[..i], edge_count)
 
     Triangle { apex, to_a, to_b, .. } = @fan[i]
     links = graph.links[apex][..@degrees[apex]]
@@ -194,7 +200,7 @@ pub spec fn Complex.is_part_of(self, graph: Graph) -> Bool {
 }
 
 pub spec fn Complex.has_fan_of(self, graph: Graph) -> Bool {
-  graph.are_apexes(@edge_count - 1, apexes(@fan))
+  are_apexes_in(graph.links.size, graph.edges, @edge_count - 1, apexes(@fan))
     and every triangle in @fan { has_sides(triangle, graph, graph.edges[@edge_count - 1]) }
 }
 

@@ -2,7 +2,7 @@
 // number of times, while every triangle takes them an even number. No sum of triangles can then be
 // that cycle. Topologists call it a cocycle. None of this is ever run.
 
-import ./graph { Graph, are_joined }
+import ./graph { Graph, are_apexes_in, are_joined }
 
 // Simplices of one dimension, by their numbers.
 pub spec data Fence { rows: List<Int> }
@@ -96,7 +96,7 @@ pub proof fn had_hole_before(graph: Graph, edge: Int, count: Int, fewer: Int) {
 
 // The only new triangles are those between the new edge and its apexes.
 pub proof fn closes_over_edge(fence: Fence, graph: Graph, edge: Int, apexes: [Int]) {
-  require graph.are_apexes(edge, apexes), fence.is_closed(graph, edge)
+  require are_apexes_in(graph.links.size, graph.edges, edge, apexes), fence.is_closed(graph, edge)
   require every apex in apexes {
     (
       fence.between(graph, graph.edges[edge].a, graph.edges[edge].b)

@@ -131,10 +131,6 @@ pub spec fn simplices_of(item_count: Int, edges: [Edge], dimension: Int, count: 
   cliques_of(edges, dimension + 1, range_list(0, item_count), count)
 }
 
-pub spec fn Graph.simplices(self, dimension: Int, count: Int) -> Int {
-  simplices_of(@links.size, @edges, dimension, count)
-}
-
 // How many edges are present at a scale. They're the first ones.
 pub spec fn Graph.edges_at(self, scale: F64) -> Int {
   opaque
@@ -147,10 +143,6 @@ pub spec fn Graph.edges_at(self, scale: F64) -> Int {
 
 pub spec fn cliques_of(edges: [Edge], size: Int, items: [Int], count: Int) -> Int {
   cliques.count(size, items, (a, b) => are_joined(edges, count, a, b))
-}
-
-pub spec fn Graph.cliques_among(self, size: Int, items: [Int], count: Int) -> Int {
-  cliques_of(@edges, size, items, count)
 }
 
 // The first `degree` of an item's links are those that it has from the first `count` edges.
@@ -170,8 +162,4 @@ pub spec fn are_apexes_in(item_count: Int, edges: [Edge], edge: Int, items: [Int
         == (are_joined(edges, edge, item, edges[edge].a)
           and are_joined(edges, edge, item, edges[edge].b))
     }
-}
-
-pub spec fn Graph.are_apexes(self, edge: Int, items: [Int]) -> Bool {
-  are_apexes_in(@links.size, @edges, edge, items)
 }

@@ -5,7 +5,7 @@ part proofs/sweep
 import ./budget { Budget }
 import ./complex { Complex, stays_closed }
 import ./fence { Fence, has_hole }
-import ./graph { Edge, Graph, Scale, items_and_edges, starts_empty }
+import ./graph { Edge, Graph, Scale, items_and_edges, simplices_of, starts_empty }
 import ./ledger { Bar, Dimension, History, Ledger, MaxDimension, Simplex, Step, built_by, is_dated }
 import ./matrix { Matrix, allows_own_fence }
 
@@ -185,7 +185,11 @@ pub spec fn is_hole_for_life(bar: Bar, graph: Graph) -> Bool {
 
 // How many simplices of one dimension should have been built with the first `count` edges.
 spec fn expected(graph: Graph, max_dimension: Int, dimension: Int, count: Int) -> Int {
-  if dimension <= max_dimension { graph.simplices(dimension, count) } else { 0 }
+  if dimension <= max_dimension {
+    simplices_of(graph.links.size, graph.edges, dimension, count)
+  } else {
+    0
+  }
 }
 
 pub spec fn are_counts_of(steps: [Step], graph: Graph, max_dimension: Int) -> Bool {

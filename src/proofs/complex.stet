@@ -17,8 +17,8 @@ proof fn joins_are_counted(
   require graph.has_degree(corners[i], edge_count, degree)
   require marks.size == graph.links.size, are_marked(marks, corners[..i])
 
-  claim graph.cliques_among(2, corners[..i + 1], edge_count)
-    == graph.cliques_among(2, corners[..i], edge_count)
+  claim cliques_of(graph.edges, 2, corners[..i + 1], edge_count)
+    == cliques_of(graph.edges, 2, corners[..i], edge_count)
       + graph.links[corners[i]][..degree].count(link => is_marked(marks, link.item))
 
   lists_neighbors(graph, corners[i], edge_count, degree)
