@@ -78,10 +78,14 @@ pub fn surely_fit(edges: [Edge], budget: Budget) -> Bool {
   true
 }
 
+// An item is a hub once it has more than one neighbor for every so many items. A set takes a bit
+// for each item, and a list takes 64 for each neighbor, so a hub's set is at most 4 times its list.
+const items_per_hub_neighbor = 4 * 64
+
 type Tally {
   neighbors: List<List<Size>>,
   // A hub has too many neighbors to go through for each of its simplices, so it gets a set of them
-  // too. It's any item whose set takes at most four times the memory that its list does.
+  // too.
   hubs: List<BitSet?>,
   // Scratch space for each item, which is all false between calls.
   is_marked: List<Bool>,
@@ -144,7 +148,7 @@ fn Tally.add_neighbor(edit self, item: Size, neighbor: Size) {
   @neighbors[item].push(neighbor)
   if edit @hubs[item] is some(set) {
     set.add(neighbor)
-  } else if @neighbors[item].size > @neighbors.size / 256 {
+  } else if @neighbors[item].size > @neighbors.size / items_per_hub_neighbor {
     @hubs[item] = BitSet.of(@neighbors[item])
   }
 }
