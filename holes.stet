@@ -269,7 +269,8 @@ fn barcode_of(take graph: Graph, budget: Budget) -> Barcode {
 
   History { bars: unsorted, steps } = sweep.run(graph, budget)
 
-  // The bars come in order of death, which a stable sort keeps.
+  // The bars come in order of death, which a stable sort keeps. `clusters.members_of_each` has to
+  // give the same order, since a cluster's outline is looked up there by its position here.
   var bars = unsorted
   bars.sort_by(bar => (bar.origin.dimension, bar.birth))
   var finder = Finder.new(graph)
@@ -363,7 +364,7 @@ fn Feature.outlasts(self, threshold: Scale, max_scale: Scale) -> Bool {
 pub fn Barcode.outlines(self, positions: [Size]) -> List<Outline> {
   require every position in positions { position < @features.size }
 
-  outlines.find(@nearby.value, @bars.value, @features.map(feature => feature.cycle[..]), positions)
+  outlines.find(@nearby.value, @features, @bars.value, positions)
 }
 
 // The members of each cluster that's alive at a scale, ascending, in order of their first members.

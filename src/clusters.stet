@@ -87,8 +87,11 @@ fn group_by_first(firsts: [Size]) -> List<List<Size>> {
 }
 
 // The members of every cluster, ascending. Those that die come first, in order of death and then of
-// first members, and then come the open-ended ones. An item's cluster at least doubles whenever it
-// dies, so these lists stay short.
+// first members, and then come the open-ended ones. That has to be the order that `barcode_of` in
+// holes.stet sorts the clusters into, since outlines match the two lists by position. Clusters with
+// the same death are equal as features, so only the order of the deaths has to agree.
+//
+// An item's cluster at least doubles whenever it dies, so these lists stay short.
 pub fn members_of_each(graph: Graph) -> List<List<Size>> {
   var sets = UnionFind.new(), dead = List<List<Size>>()
 

@@ -4,6 +4,7 @@
 // cycles show different holes, since no two have the same newest simplex. But at the death, it may
 // still go around older features that live on. Adding their cycles to it leaves one that's filled.
 
+import ../holes { Feature }
 import ./clusters
 import ./graph { Graph }
 import ./ledger { Bar }
@@ -19,31 +20,34 @@ pub type Outline =
   // A void's triangles, ascending, each with its items ascending. Each edge is in an even number.
   | shell(List<[Size; 3]>)
 
-// `bars` and `cycles` have each feature's life and example cycle, in the order of the features.
-pub fn find(graph: Graph, bars: [Bar], cycles: [[Size]], positions: [Size]) -> List<Outline> {
+// `bars` has a bar for each feature, in the same order, which says what simplex started it.
+pub fn find(graph: Graph, features: [Feature], bars: [Bar], positions: [Size]) -> List<Outline> {
   var cycle_from = Map<Size, [Size]>()
-  for position, bar in bars {
-    if bar.origin.dimension == 1 { cycle_from[bar.origin.number] = cycles[position] }
+  for position, feature in features {
+    if feature.kind == :loop { cycle_from[bars[position].origin.number] = feature.cycle[..] }
   }
 
-  has_clusters = positions.any(position => bars[position].origin.dimension == 0)
+  // The clusters are the first features, and `members_of_each` lists them in the same order.
+  has_clusters = positions.any(position => features[position].kind == :cluster)
   members = if has_clusters { clusters.members_of_each(graph) } else { [] }
 
-  var replay = Replay.new(graph, needs_of(graph, bars, positions)), found = Map<Size, Outline>()
-  for position in positions.sorted_by(position => settled_at(bars[position])) {
-    Bar { origin, birth, death } = bars[position]
-    found[position] = match (origin.dimension, death) {
-      (0, _) => :members(members[position])  // The clusters are the first features.
-      (1, :open_ended) => :rings([cycles[position]])
-      (1, :at(scale)) => {
+  var replay = Replay.new(graph, needs_of(graph, features, bars, positions))
+  var found = Map<Size, Outline>()
+  for position in positions.sorted_by(position => settled_at(features[position])) {
+    Feature { kind, birth, death, cycle } = features[position]
+    origin = bars[position].origin
+    found[position] = match (kind, death) {
+      (:cluster, _) => :members(members[position])
+      (:loop, :open_ended) => :rings([cycle])
+      (:loop, :at(scale)) => {
         replay.advance(scale)
-        :rings(filled_rings(edit replay, graph, cycles[position], cycle_from))
+        :rings(filled_rings(edit replay, graph, cycle, cycle_from))
       }
-      (_, :open_ended) => {
+      (:void, :open_ended) => {
         replay.advance(birth)
         :shell(replay.shell_of([origin.number]))
       }
-      (_, :at(scale)) => {
+      (:void, :at(scale)) => {
         replay.advance(scale)
         older = replay.voids_in(origin.number)
         :shell(replay.shell_of([origin.number] + older))
@@ -54,12 +58,15 @@ pub fn find(graph: Graph, bars: [Bar], cycles: [[Size]], positions: [Size]) -> L
   positions.map(position => found[position])
 }
 
-fn needs_of(graph: Graph, bars: [Bar], positions: [Size]) -> Needs {
-  origins = Set.of(bars.filter(bar => bar.origin.dimension == 2).map(bar => bar.origin.number))
-  var needs = Needs { edges_for_shells: 0, edges_for_tetrahedra: 0, origins }
+fn needs_of(graph: Graph, features: [Feature], bars: [Bar], positions: [Size]) -> Needs {
+  var needs = Needs { edges_for_shells: 0, edges_for_tetrahedra: 0, void_triangles: Set() }
+  for position, feature in features {
+    if feature.kind == :void { _ = needs.void_triangles.add(bars[position].origin.number) }
+  }
+
   for position in positions {
-    Bar { origin, birth, death } = bars[position]
-    if origin.dimension != 2 { continue }
+    Feature { kind, birth, death, .. } = features[position]
+    if kind != :void { continue }
     needs.edges_for_shells = max(needs.edges_for_shells, graph.count_edges(birth))
     if death is :at(scale) {
       needs.edges_for_tetrahedra = max(needs.edges_for_tetrahedra, graph.count_edges(scale))
@@ -70,8 +77,8 @@ fn needs_of(graph: Graph, bars: [Bar], positions: [Size]) -> Needs {
 }
 
 // The scale that the replay has to reach for a feature's outline.
-fn settled_at(bar: Bar) -> F64 {
-  if bar.death is :at(death) { death } else { bar.birth }
+fn settled_at(feature: Feature) -> F64 {
+  if feature.death is :at(death) { death } else { feature.birth }
 }
 
 // Adds to a dead loop's cycle those of the living loops that it goes around. `cycle_from` has each

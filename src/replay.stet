@@ -1,5 +1,6 @@
 // Grows the scale again, only as far as some outlines need. The sweep keeps nothing for them, so
-// that they cost nothing unless they're asked for. This numbers simplices just as the sweep does.
+// that they cost nothing unless they're asked for. This has to number simplices and reduce their
+// columns just as sweep.stet does, since the bars name simplices by those numbers.
 
 import ./complex { Complex }
 import ./graph { Edge, Graph }
@@ -11,8 +12,8 @@ pub data Needs {
   // Shells are made of the triangles of this many edges, and the tetrahedra of this many fill them.
   edges_for_shells: Size,
   edges_for_tetrahedra: Size,
-  // The triangles that started the listed voids.
-  origins: Set<Size>,
+  // The numbers of the triangles that started the listed voids.
+  void_triangles: Set<Size>,
 }
 
 pub type Replay {
@@ -24,7 +25,8 @@ pub type Replay {
   loops: Matrix = Matrix.new(),
   voids: Matrix = Matrix.new(),
   patches: Patches = Patches.new(),
-  origins: Map<Size, Face> = Map(),
+  // The face of each of `needs.void_triangles` that has been reached, by its number.
+  void_faces: Map<Size, Face> = Map(),
 }
   claim @complex.is_part_of(@graph)
 
@@ -50,11 +52,12 @@ fn Replay.add_edge(edit self) {
     sides = [number, triangle.to_a, triangle.to_b]
     ends_loop = @loops.add_column(sides) is not none
     if has_tetrahedra { _ = @voids.add_row(starts_feature: not ends_loop) }
-    if number < @needs.edges_for_shells and (ends_loop or @needs.origins.has(@triangle_count)) {
+    if number < @needs.edges_for_shells
+        and (ends_loop or @needs.void_triangles.has(@triangle_count)) {
       var corners = [a, b, triangle.apex]
       corners.sort()
       face = Face { corners, sides }
-      if ends_loop { @patches.add(face) } else { @origins[@triangle_count] = face }
+      if ends_loop { @patches.add(face) } else { @void_faces[@triangle_count] = face }
     }
 
     @triangle_count += 1
@@ -74,5 +77,5 @@ pub fn Replay.voids_in(edit self, void: Size) -> List<Size> { @voids.reduce([voi
 
 // The sum of these voids' shells. A void's shell has its own triangle, and otherwise only patches.
 pub fn Replay.shell_of(edit self, voids: [Size]) -> List<[Size; 3]> {
-  @patches.close(voids.map(void => @origins[void]))
+  @patches.close(voids.map(void => @void_faces[void]))
 }

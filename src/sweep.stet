@@ -1,4 +1,8 @@
 // Grows the scale from 0, and reduces each simplex's column as soon as the simplex is built.
+//
+// A bar names its feature by the number of the simplex that started it, and `Replay` in replay.stet
+// builds the simplices again to find that one. So any change here to which simplices get a row, or
+// to the order of rows or columns, has to be made there too. Only tests check that they agree.
 
 part proofs/sweep
 
