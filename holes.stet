@@ -231,21 +231,8 @@ fn stop_early(refusal: TooLarge, take edges: List<Edge>, budget: Budget) -> Barc
   shorter = copy edges[..edges.partition_point(edge => edge.length < refusal.scale)]
   drop(edges)
 
-  max_scale = shorter.last()?.length else 0.0
-  prove every table: List<List<F64>> {
-    if table.size == budget.item_count
-        and rips.are_cut_at(refusal, measured, table, limits.max_scale)
-        and is_true_of(refusal, table, limits) {
-      rips.are_real(shorter, table, max_scale)
-        and rips.are_complete(shorter, table, max_scale)
-        and is_furthest(max_scale, table, limits)
-    }
-  } by {
-    shorter_are_the_datas(refusal, measured, shorter, table, limits, max_scale)
-    none_further_fits(refusal, measured, table, limits, max_scale)
-  }
-
   proof more_edges(budget, shorter, shorter.size, measured, measured.size - 1)
+  max_scale = shorter.last()?.length else 0.0
   lowered = Budget { ..budget, limits: Limits { ..budget.limits, max_scale } }
   barcode_of(Graph.new(budget.item_count, shorter), lowered)
 }

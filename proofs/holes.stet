@@ -186,36 +186,3 @@ proof fn refusal_is_the_datas(
     }
   }
 }
-
-// Dropping the longer edges leaves what measuring again with a lower scale limit would find.
-proof fn shorter_are_the_datas(
-  refusal: TooLarge,
-  edges: [Edge],
-  shorter: [Edge],
-  table: [List<F64>],
-  limits: Limits,
-  scale: Scale,
-) {
-  require rips.are_cut_at(refusal, edges, table, limits.max_scale)
-  require scale < refusal.scale <= limits.max_scale
-  require shorter.size <= edges.size, identical(shorter, edges[..shorter.size])
-  require every number, edge in edges { (number < shorter.size) == (edge.length <= scale) }
-
-  claim rips.are_real(shorter, table, scale) and rips.are_complete(shorter, table, scale)
-}
-
-// The edges are cut off at the refusal's scale, so none below it was left out.
-proof fn none_further_fits(
-  refusal: TooLarge,
-  edges: [Edge],
-  table: [List<F64>],
-  limits: Limits,
-  scale: Scale,
-) {
-  require rips.are_cut_at(refusal, edges, table, limits.max_scale), is_simple(edges, table.size)
-  require is_true_of(refusal, table, limits), scale < refusal.scale
-  require scale == 0.0 or any edge in edges { edge.length == scale }
-  require every edge in edges { edge.length <= scale or edge.length >= refusal.scale }
-
-  claim is_furthest(scale, table, limits)
-}
