@@ -31,15 +31,15 @@ fn barcode_of(job: Job) -> Barcode {
     stop_early,
   }
 
-  find_in(source, items, limits) catch TooLarge(refusal) {
+  find_measuring_once(source, items, limits) catch TooLarge(refusal) {
     if not job.ask_again { fail refusal }
     max_scale = refusal.fitting_scale() else fail refusal
-    find_in(source, items, Limits { ..limits, max_scale })
+    find_measuring_once(source, items, Limits { ..limits, max_scale })
   }
 }
 
 // Whether or not the call fails, this panics unless it measured as many pairs as there are.
-fn find_in(source: Source, count: Size, limits: Limits) -> Barcode {
+fn find_measuring_once(source: Source, count: Size, limits: Limits) -> Barcode {
   var measured = 0
   barcode = holes.find(List.filled_by(count, item => Size(item)), (a, b) => {
     measured += 1
